@@ -25,3 +25,12 @@ pub table Picture | title: Str   | width: Length | height: Length {
 pub fn Picture.shape(self) -> Ratio { Ratio(@width, @height) }
 
 expect Picture.boat.shape().text() == "3:2"
+
+pub fn occurrences(pictures: [Picture], wanted: Picture) -> Int {
+  claim result == pictures.count_of(wanted)
+
+  pictures.count(picture => picture == wanted)
+}
+
+// The pictures of one wall.
+pub type Selection = List<Picture> where it.all(picture => occurrences(it, picture) == 1)
