@@ -11,7 +11,7 @@ pub fn sample_block(seed: u32) -> Block {
   dock_at_random(pictures, edit rng)
 }
 
-fn dock_at_random(pictures: [Picture], edit rng: random.Rng) -> Block {
+pub fn dock_at_random(pictures: [Picture], edit rng: random.Rng) -> Block {
   if pictures is [only] { return :single(only) }
   cut = rng.between(1, pictures.size - 1)
   first = dock_at_random(pictures[..cut], edit rng)
