@@ -1,6 +1,6 @@
 import random
 import ./layout { lay_out }
-import ./samples { dock_at_random }
+import ./surprise { dock_at_random }
 
 test "each wall has the frame that it was designed for" {
   frames = exhibits.map(it => it.wall.puzzle.frame.text()).chunks(6).map(room => room.join(" "))
