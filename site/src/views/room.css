@@ -1,0 +1,18 @@
+.baseboard { fill: color-mix(in srgb, var(--wall), black 28%) }
+.baseboard-top { fill: color-mix(in srgb, var(--wall), white 9%) }
+.boards { fill: #80583a }
+.joint { fill: #5e3f29 }
+
+.lamplight { fill: url(#lamplight); opacity: var(--lamp, 0.22); transition: opacity 1.2s 0.3s }
+.molding { fill: url(#gilt); filter: drop-shadow(0 8px 10px #0007) }
+.groove { fill: #6b481533; stroke: #6b481599 }
+.beads { fill: none; stroke: #f8e6b0; stroke-linecap: round }
+.lip { fill: #6b4815; stroke: #f8e6b0 }
+.backing { fill: #e9e0cd }
+
+text { text-anchor: middle; dominant-baseline: central }
+.plate rect { fill: #f0d590; stroke: #8a6224; filter: drop-shadow(0 2px 2px #0006) }
+.plate text { font: 700 17px var(--font-heading); fill: #3d2a0c }
+
+pattern rect { fill: #dbcfb5 }
+.gap text { font: italic 17px var(--font-heading); fill: #5c4c2e }

@@ -1,0 +1,89 @@
+// What stays still on the stage: the floor, the lamp and the frame.
+import ../rules/ratio { Ratio }
+import ../scene/geometry { Area }
+import ../scene/scene { BareWall, Stage }
+
+// The floor runs on past the stage's edges, to fill a window of any width.
+const far = 4000.0
+
+pub view Floor(stage: Stage) {
+  <g aria-hidden="true">
+    <rect class="baseboard" x={-far} y={stage.baseboard - 30.0} width={2.0 * far} height="30"/>
+    <rect class="baseboard-top" x={-far} y={stage.baseboard - 30.0} width={2.0 * far} height="4"/>
+    <rect class="boards" x={-far} y={stage.baseboard} width={2.0 * far} height="400"/>
+    for depth in [0, 11, 28, 51, 81, 120] key depth {
+      <rect class="joint" x={-far} y={stage.baseboard + F64(depth)} width={2.0 * far} height="1.5"/>
+    }
+  </g>
+}
+
+pub view Frame(area: Area, shape: Ratio, molding: F64) {
+  outside = area.grown(molding)
+  middle = area.center().x
+
+  <g class="frame" role="img" aria-label="A frame of {shape.text()}">
+    <defs>
+      <linearGradient id="gilt" x1="0" y1="0" x2="1" y2="1">
+        <stop offset="0" stop-color="#f3dc9a"/>
+        <stop offset="0.3" stop-color="#c79a45"/>
+        <stop offset="0.55" stop-color="#ebcd82"/>
+        <stop offset="1" stop-color="#a9792f"/>
+      </linearGradient>
+      <radialGradient id="lamplight">
+        <stop offset="0" stop-color="#ffe9b0" stop-opacity="0.75"/>
+        <stop offset="1" stop-color="#ffe9b0" stop-opacity="0"/>
+      </radialGradient>
+    </defs>
+    <ellipse
+      class="lamplight"
+      cx={middle}
+      cy={area.center().y - molding}
+      rx={outside.width * 0.95}
+      ry={outside.height * 0.85}
+    />
+    <Box class="molding" area={outside}/>
+    <Box class="groove" area={area.grown(molding * 0.8)}/>
+    <Box
+      class="beads"
+      area={area.grown(molding * 0.5)}
+      stroke-width={molding * 0.24}
+      stroke-dasharray="0 {molding * 0.36}"
+    />
+    <Box class="lip" area={area.grown(molding * 0.14)}/>
+    <Box class="backing" area={area}/>
+    <g class="plate" transform="translate({middle} {outside.bottom() + 5.0})">
+      <rect x="-34" y="-13" width="68" height="26" rx="4"/>
+      <text>{shape.text()}</text>
+    </g>
+  </g>
+}
+
+// The bare part of the frame, with its own proportions, which are the best clue to what's missing.
+pub view Gap(bare: BareWall) {
+  center = bare.area.center()
+
+  <g class="gap">
+    <defs>
+      <pattern
+        id="hatch"
+        width="12"
+        height="12"
+        patternUnits="userSpaceOnUse"
+        patternTransform="rotate(45)"
+      >
+        <rect width="4" height="12"/>
+      </pattern>
+    </defs>
+    <Box area={bare.area} fill="url(#hatch)"/>
+    if min(bare.area.width, bare.area.height) > 16.0 {
+      is_upright = bare.area.width < 90.0 and bare.area.height > bare.area.width
+      <text transform="translate({center.x} {center.y}) rotate({if is_upright { -90 } else { 0 }})">
+        "gap {bare.shape.text()}"
+      </text>
+    }
+  </g>
+}
+
+pub view Box(area: Area, ...rect) {
+  <rect x={area.x} y={area.y} width={area.width} height={area.height} .../>
+}

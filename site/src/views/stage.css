@@ -1,0 +1,9 @@
+svg {
+  display: block;
+  width: 100%;
+  height: 100%;
+  overflow: visible;
+  user-select: none;
+}
+
+.artwork { transition: transform var(--glide) }
