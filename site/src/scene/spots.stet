@@ -1,0 +1,103 @@
+// The dots that show where a carried piece can go, and which of them the player is aiming at.
+import ../rules/board { Destination }
+import ../rules/edges { Edge }
+import ../rules/edits { Side }
+import ../rules/pictures { Picture }
+import ./geometry { Area, Point }
+import ./placed { Placed }
+import ./scene { Scene }
+
+// `target` is what the piece would be docked against, or would replace.
+pub data Spot { destination: Destination, at: Point, target: Area, is_on_floor: Bool = false }
+
+// How far a dot sits from its edge, so that it's plain which side of the edge it belongs to.
+const offset = 12.0
+
+// Dots that would be closer than this slide apart, along their edges.
+const min_spacing = 11.0
+
+// How far outside the frame a piece is still meant for it.
+const frame_reach = 36.0
+
+// How close a click has to be to a dot on the floor.
+const floor_reach = 14.0
+
+// `scene` has the held pictures on the floor, as one block.
+pub fn spots_for(scene: Scene, held: [Picture]) -> List<Spot> {
+  var spots = List<Spot>()
+  if scene.hung is some(hung) {
+    if held.size == 1 { spots.append(swaps(hung)) }
+    for edge in edges.all_edges(hung.block) { spots.push(clear_of(spots, spot_on(hung, edge))) }
+  } else {
+    spots.push(Spot { destination: :empty_frame, at: scene.frame.center(), target: scene.frame })
+  }
+
+  for placed in scene.floor {
+    if placed.block.pictures().any(picture => held.has(picture)) { continue }
+    spots.append(edges.outside_edges(placed.block).map(edge => floor_spot(placed, edge)))
+  }
+
+  spots
+}
+
+fn swaps(hung: Placed) -> List<Spot> {
+  hung.sprites.map(sprite => Spot {
+    destination: :instead_of(sprite.picture),
+    at: sprite.area.center(),
+    target: sprite.area,
+  })
+}
+
+fn spot_on(placed: Placed, edge: Edge) -> Spot {
+  target = placed.area_of(edge.group)
+  depth = if edge.side is :left | :right { target.width } else { target.height }
+  inset = match edge.kind {
+    :outside => -offset
+    :seam => 0.0
+    // A group's dot is nearer to the edge than the dots of the pictures in it.
+    :flank => min(if edge.group.size == 1 { 2.4 * offset } else { offset }, depth / 4.0)
+  }
+
+  Spot {
+    destination: :beside(edge.side, edge.group),
+    at: midpoint(target, edge.side, inset),
+    target,
+  }
+}
+
+fn floor_spot(placed: Placed, edge: Edge) -> Spot {
+  at = midpoint(placed.area, edge.side, 2.0)
+  Spot { destination: :beside(edge.side, edge.group), at, target: placed.area, is_on_floor: true }
+}
+
+pub fn midpoint(area: Area, side: Side, inset: F64) -> Point {
+  center = area.center()
+  match side {
+    :left => Point { ..center, x: area.x + inset }
+    :right => Point { ..center, x: area.right() - inset }
+    :top => Point { ..center, y: area.y + inset }
+    :bottom => Point { ..center, y: area.bottom() - inset }
+  }
+}
+
+fn clear_of(others: [Spot], spot: Spot) -> Spot {
+  is_upright = spot.destination is :beside(:left | :right, _)
+  var slide = 0.0
+  loop {
+    at = if is_upright { spot.at.moved(0.0, slide) } else { spot.at.moved(slide, 0.0) }
+    if others.all(other => other.at.distance(at) >= min_spacing) { return Spot { ..spot, at } }
+    slide = if slide > 0.0 { -slide } else { 3.0 - slide }
+  }
+}
+
+// The nearest dot, anywhere in or near the frame. A block on the floor takes a piece that's dragged
+// onto any part of it, but a click has to be on its dot, since a click on it picks it up instead.
+pub fn aimed_at(spots: [Spot], frame: Area, point: Point, is_dragging: Bool) -> Spot? {
+  in_reach = spots.filter(spot => match (spot.is_on_floor, is_dragging) {
+    (false, _) => frame.grown(frame_reach).contains(point)
+    (true, true) => spot.target.grown(5.0).contains(point)
+    (true, false) => spot.at.distance(point) <= floor_reach
+  })
+
+  in_reach.min_by(spot => spot.at.distance(point))
+}
