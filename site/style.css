@@ -4,6 +4,7 @@
 
 :root {
   --font-heading: "Iowan Old Style", "Palatino Linotype", Palatino, Georgia, "Liberation Serif", serif;
+  --glow: #ffd75e;
   --glide: 0.42s cubic-bezier(0.3, 0.9, 0.3, 1);
 }
 

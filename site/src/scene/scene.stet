@@ -5,7 +5,7 @@ import ../rules/layout { lay_out }
 import ../rules/pictures { Picture }
 import ../rules/puzzle
 import ../rules/ratio { Ratio }
-import ./geometry { Area }
+import ./geometry { Area, Point }
 import ./placed { Placed, Sprite, place }
 
 // A stage has its own units, and the browser scales it to the window.
@@ -17,6 +17,13 @@ pub data Stage {
   baseboard: F64,
   floor: Area,
   blocks_in_a_row: Int,
+}
+
+// The stage's point under a pixel of an element of this size, in which it stands at the bottom
+// middle.
+pub fn Stage.point_under(self, x: F64, y: F64, width: F64, height: F64) -> Point {
+  scale = min(width / @width, height / @height)
+  Point { x: (x - width / 2.0) / scale + @width / 2.0, y: (y - height) / scale + @height }
 }
 
 pub const wide_stage = Stage {

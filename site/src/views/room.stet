@@ -51,7 +51,7 @@ pub view Frame(area: Area, shape: Ratio, molding: F64) {
     />
     <Box class="lip" area={area.grown(molding * 0.14)}/>
     <Box class="backing" area={area}/>
-    <g class="plate" transform="translate({middle} {outside.bottom() + 5.0})">
+    <g class="plate" transform="translate({middle} {outside.bottom() + 19.0})">
       <rect x="-34" y="-13" width="68" height="26" rx="4"/>
       <text>{shape.text()}</text>
     </g>

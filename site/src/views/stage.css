@@ -6,4 +6,4 @@ svg {
   user-select: none;
 }
 
-.artwork { transition: transform var(--glide) }
+.invitation { font: italic 20px var(--font-heading); fill: #6f5f40; text-anchor: middle; dominant-baseline: central }

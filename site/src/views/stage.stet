@@ -1,15 +1,17 @@
 // The room, with the frame on its wall and the pictures that are still on its floor.
-import ../scene/geometry { Point }
-import ../scene/placed { Sprite }
-import ../scene/scene { Scene, wide_stage }
+import ../rules/edges
 import ../state/game
-import ./artwork { Artwork }
+import ../state/hand
+import ./pieces { Clip, Piece }
 import ./room { Floor, Frame, Gap }
-import ./tag { Tag, tag_width }
+import ./targets { Targets }
 
 pub view StageView() {
-  stage = wide_stage
-  scene = Scene(stage, game.wall.puzzle.frame, game.board)
+  (stage, scene) = (hand.stage, hand.scene)
+
+  fn follow(event: PointerEvent) {
+    hand.point_at(hand.stage.point_under(event.x, event.y, event.width, event.height))
+  }
 
   <svg
     id="stage"
@@ -17,20 +19,26 @@ pub view StageView() {
     preserveAspectRatio="xMidYMax meet"
     role="group"
     aria-label="The wall"
+    on.pointermove={if hand.is_holding { follow(event) }}
+    on.click={
+      if not hand.is_holding { return }
+      follow(event)
+      hand.put()
+    }
   >
     <Floor stage={stage}/>
     <Frame area={scene.frame} shape={game.wall.puzzle.frame} molding={stage.molding}/>
     if scene.bare is some(bare) { <Gap bare={bare}/> }
+    if scene.hung is none and not hand.is_holding {
+      <text class="invitation" x={scene.frame.center().x} y={scene.frame.center().y}>
+        "Bring a picture here"
+      </text>
+    }
     for sprite in scene.sprites() { <Piece sprite={sprite}/> }
+    if hand.is_holding {
+      <Targets/>
+    } else if scene.hung is some(hung) {
+      for seam in edges.seams(hung.block) key seam.pictures() { <Clip seam={seam} hung={hung}/> }
+    }
   </svg>
-}
-
-view Piece(sprite: Sprite) {
-  shape = sprite.picture.shape().text()
-  corner = Point { x: sprite.area.x, y: sprite.area.bottom() }
-
-  <g class="piece" role="img" aria-label={sprite.picture.title}>
-    <Artwork class="artwork" picture={sprite.picture} area={sprite.area}/>
-    <Tag text={shape} at={corner.moved(tag_width(shape) / 2.0 + 3.0, -12.0)}/>
-  </g>
 }

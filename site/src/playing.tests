@@ -1,0 +1,18 @@
+// Steps and questions that the page tests share.
+import test_tabs { BrowserTab, css }
+
+// Clicks a picture or a clip, and then a dot.
+pub fn move(tab: BrowserTab, piece: Str, dot: Str) {
+  tab.click(piece)
+  tab.click(dot)
+}
+
+// Hangs the first picture, and docks the second to its right.
+pub fn hang_pair(tab: BrowserTab, left: Str, right: Str) {
+  move(tab, left, "Hang in the frame")
+  move(tab, right, "Dock right of the {left}")
+}
+
+pub fn gap(tab: BrowserTab) -> Text { tab.texts(css(".gap")).join("") }
+
+pub fn on_floor(tab: BrowserTab) -> Int { tab.count(css(".piece.on-floor")) }

@@ -1,0 +1,53 @@
+// What the player is holding, and where they're aiming it. Picking something up doesn't change the
+// game's board, so an interrupted move has nothing to undo.
+import ../rules/board { Board, Destination }
+import ../rules/pictures { Picture }
+import ../scene/geometry { Point }
+import ../scene/scene { Scene, wide_stage }
+import ../scene/spots { Spot, aimed_at, spots_for }
+import ./game
+
+pub var held = List<Picture>()
+pub var aim: Spot? = none
+
+pub live is_holding = not @held.is_empty()
+pub live stage = wide_stage
+
+// The board as it's shown, with what's held taken down to the floor and the rest closed up.
+pub live shown = after_carrying(game.board, @held, :floor)
+pub live scene = Scene(@stage, game.wall.puzzle.frame, @shown)
+pub live spots = if @is_holding { spots_for(@scene, @held) } else { List<Spot>() }
+
+fn after_carrying(take board: Board, group: [Picture], destination: Destination) -> Board {
+  var changed = board
+  changed.carry(group, destination)
+  changed
+}
+
+task let_go_when_things_change {
+  restart on game.board, @stage
+
+  let_go()
+}
+
+// A picture in the frame moves by itself, but one on the floor brings its whole block.
+pub fn group_of(picture: Picture) -> List<Picture> {
+  @scene.on_floor(picture)?.block.pictures() else [picture]
+}
+
+pub fn pick_up(group: [Picture]) {
+  @held = group
+  @aim = none
+}
+
+pub fn let_go() { pick_up([]) }
+
+pub fn aim_at(spot: Spot?) { @aim = spot }
+
+pub fn point_at(point: Point) { @aim = aimed_at(@spots, @scene.frame, point, false) }
+
+// Puts what's held where it's aimed, or else on the floor.
+pub fn put() {
+  game.carry(@held, @aim?.destination else :floor)
+  let_go()
+}

@@ -1,0 +1,14 @@
+.piece, .clip { cursor: grab; outline: none }
+.artwork { transition: transform var(--glide) }
+.on-floor { filter: drop-shadow(0 0 1px #fffaf0) drop-shadow(0 4px 4px #0008) }
+.piece[aria-pressed="true"] { filter: drop-shadow(0 0 2px var(--glow)) drop-shadow(0 0 2px var(--glow)) drop-shadow(0 0 12px var(--glow)) }
+
+/* A clip waits for the pictures to settle before it shows. */
+.clip { animation: fasten 0.2s 0.3s backwards }
+.clip circle { fill: transparent }
+.clip g rect { fill: #e5c271; stroke: #6b4815; filter: drop-shadow(0 1px 1.5px #0008) }
+.clip path { stroke: #6b4815; stroke-width: 4; stroke-linecap: round }
+.reach { fill: #ffffff30; stroke: var(--glow); stroke-width: 4; opacity: 0; pointer-events: none }
+.clip:hover .reach, .clip:focus-visible .reach { opacity: 1 }
+
+@keyframes fasten { from { opacity: 0 } }

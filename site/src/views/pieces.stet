@@ -1,0 +1,59 @@
+// The things on the stage that can be picked up: pictures, and the clips that join them.
+import ../rules/edges { Seam }
+import ../rules/pictures { Picture }
+import ../scene/geometry { Point }
+import ../scene/placed { Placed, Sprite }
+import ../scene/spots { midpoint }
+import ../state/hand
+import ./artwork { Artwork }
+import ./room { Box }
+import ./tag { Tag, tag_width }
+import ./wording { names }
+
+pub view Piece(sprite: Sprite) {
+  picture = sprite.picture
+  shape = picture.shape().text()
+  corner = Point { x: sprite.area.x, y: sprite.area.bottom() }
+
+  <g
+    class="piece"
+    class.on-floor={hand.scene.on_floor(picture) is not none}
+    role="button"
+    aria-label={picture.title}
+    aria-pressed={hand.held.has(picture)}
+    on.click={choose(picture, event)}
+  >
+    <Artwork class="artwork" picture={picture} area={sprite.area}/>
+    <Tag class="shape" text={shape} at={corner.moved(tag_width(shape) / 2.0 + 3.0, -12.0)}/>
+  </g>
+}
+
+// With something in hand, a click in the frame is left to the stage, which docks it there.
+fn choose(picture: Picture, event: PointerEvent) {
+  if hand.is_holding and hand.scene.on_floor(picture) is none { return }
+  event.stop_propagation()
+  if hand.held.has(picture) { hand.let_go() } else { hand.pick_up(hand.group_of(picture)) }
+}
+
+// A clip picks up both of the parts that it joins.
+pub view Clip(seam: Seam, hung: Placed) {
+  group = seam.pictures()
+  at = midpoint(hung.area_of(seam.before), seam.edge().side, 0.0)
+
+  <g
+    class="clip"
+    role="button"
+    aria-label="Clip for {names(group)}"
+    on.click={
+      event.stop_propagation()
+      hand.pick_up(group)
+    }
+  >
+    <Box class="reach" area={hung.area_of(group)}/>
+    <g transform="translate({at.x} {at.y}) rotate({if seam.axis == :row { 0 } else { 90 }})">
+      <circle r="15"/>
+      <rect x="-14" y="-7" width="28" height="14" rx="7"/>
+      <path d="M-7 0h.1M7 0h.1"/>
+    </g>
+  </g>
+}

@@ -1,0 +1,21 @@
+.outline { fill: #ffffff30; stroke: var(--glow); stroke-width: 3; pointer-events: none }
+.bar {
+  fill: var(--glow);
+  stroke: #3d2a0c;
+  filter: drop-shadow(0 0 7px var(--glow));
+  pointer-events: none;
+}
+
+.dot { cursor: pointer; animation: appear 0.4s }
+.dot > g { transition: scale 0.12s; scale: var(--dot-scale, 1) }
+.dot circle { fill: #fffaf0; stroke: #3d2a0c; stroke-width: 1.2 }
+.dot path { fill: none; stroke: #3d2a0c; stroke-width: 1.5; stroke-linecap: round; stroke-linejoin: round }
+.swap circle { fill: #2b2620b0; stroke: #fffaf0 }
+.swap path { stroke: #fffaf0 }
+.minor > g { scale: 0.7 }
+.aimed > g { scale: 1.5 }
+.major > g { scale: 2.6 }
+.aimed circle { fill: var(--glow); stroke: #3d2a0c }
+.aimed path { stroke: #3d2a0c }
+
+@keyframes appear { from { opacity: 0 } }

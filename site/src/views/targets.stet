@@ -1,0 +1,54 @@
+// The dots where a held piece can go, and the outline of what it would be docked against.
+import ../rules/edits { Side }
+import ../scene/geometry { Area, around }
+import ../scene/spots { Spot, midpoint }
+import ../state/hand
+import ./room { Box }
+import ./wording { describe }
+
+const bar_thickness = 9.0
+
+pub view Targets() {
+  if hand.aim is some(aim) {
+    <Box class="outline" area={aim.target}/>
+    if aim.destination is :beside(side, _) {
+      <Box class="bar" area={bar(aim.target, side)} rx="4"/>
+    }
+  }
+  for spot in hand.spots key describe(spot.destination) { <Dot spot={spot}/> }
+}
+
+fn bar(target: Area, side: Side) -> Area {
+  center = midpoint(target, side, 0.0)
+  match side {
+    :left | :right => around(center, bar_thickness, target.height)
+    :top | :bottom => around(center, target.width, bar_thickness)
+  }
+}
+
+view Dot(spot: Spot) {
+  <g
+    class="dot"
+    class.aimed={hand.aim == spot}
+    class.minor={spot.is_on_floor}
+    class.major={spot.destination == :empty_frame}
+    class.swap={spot.destination is :instead_of(_)}
+    role="button"
+    aria-label={describe(spot.destination)}
+    transform="translate({spot.at.x} {spot.at.y})"
+    on.click={
+      event.stop_propagation()
+      hand.aim_at(spot)
+      hand.put()
+    }
+  >
+    <g>
+      <circle r="8"/>
+      if spot.destination is :instead_of(_) {
+        <path d="M-4-2h8l-2-2M4 2h-8l2 2"/>
+      } else {
+        <path d="M-3.5 0h7M0-3.5v7"/>
+      }
+    </g>
+  </g>
+}
