@@ -9,3 +9,4 @@
 
 header { padding: 12px 24px; color: #fbf1dc }
 h1 { margin: 0; font-size: 1.4rem; font-weight: 400 }
+#room { height: 100% }

@@ -1,11 +1,11 @@
 // Where the frame and every block are drawn.
 import ../rules/block { Block }
-import ../rules/board { Board }
+import ../rules/board { Board, Destination }
 import ../rules/layout { lay_out }
 import ../rules/pictures { Picture }
 import ../rules/puzzle
 import ../rules/ratio { Ratio }
-import ./geometry { Area, Point }
+import ./geometry { Area, Point, around }
 import ./placed { Placed, Sprite, place }
 
 // A stage has its own units, and the browser scales it to the window.
@@ -48,7 +48,10 @@ pub const narrow_stage = Stage {
 
 const floor_spacing = 20.0
 
-pub data BareWall { area: Area, shape: Ratio }
+// A carried block shrinks a little, so as not to hide where it's going.
+const carried_scale = 0.75
+
+pub data BareWall { area: Area, shape: Ratio, filled_by: Destination }
 
 pub data Scene { frame: Area, hung: Placed?, bare: BareWall?, floor: List<Placed> }
 
@@ -60,14 +63,15 @@ pub fn Scene.new(stage: Stage, frame_shape: Ratio, board: Board) -> Scene {
 }
 
 fn bare_wall(frame: Area, frame_shape: Ratio, hung: Placed) -> BareWall? {
+  pictures = hung.block.pictures()
   match try puzzle.gap(hung.shape, frame_shape) {
     :beside(shape) => {
-      width = frame.width - hung.area.width
-      BareWall { area: Area { ..frame, x: hung.area.right(), width }, shape }
+      area = Area { ..frame, x: hung.area.right(), width: frame.width - hung.area.width }
+      BareWall { area, shape, filled_by: :beside(:right, pictures) }
     }
-    :above(shape) => BareWall {
-      area: Area { ..frame, height: frame.height - hung.area.height },
-      shape,
+    :above(shape) => {
+      area = Area { ..frame, height: frame.height - hung.area.height }
+      BareWall { area, shape, filled_by: :beside(:top, pictures) }
     }
   }
 }
@@ -105,6 +109,17 @@ fn resting_width(block: Block, max_height: F64) -> F64 {
   aspect = lay_out(block).shape().to_float()
   area = 0.66 * max_height * max_height * F64(block.pictures().size)
   min((area * aspect).sqrt(), max_height * aspect)
+}
+
+// The scene with one of the floor's blocks picked up, and held at `point`.
+pub fn Scene.carrying(self, picture: Picture, point: Point) -> Scene {
+  floor = @floor.map(placed => {
+    if not placed.block.pictures().has(picture) { return copy placed }
+    (width, height) = (placed.area.width * carried_scale, placed.area.height * carried_scale)
+    place(placed.block, around(point, width, height))
+  })
+
+  Scene { ..self, floor }
 }
 
 // Every picture, in an order that doesn't depend on where it is, so that it keeps its element.

@@ -16,13 +16,18 @@ test "a block that's too narrow leaves its gap on the right" {
     Area { x: 460.0, y: 274.0, width: 200.0, height: 200.0 },
   ]
   gap = Area { x: 660.0, y: 74.0, width: 200.0, height: 400.0 }
-  expect scene.bare == BareWall { area: gap, shape: Ratio(1, 2) }
+  expect scene.bare == BareWall {
+    area: gap,
+    shape: Ratio(1, 2),
+    filled_by: :beside(:right, [:fox, :moon, :lemons]),
+  }
 }
 
 test "a block that's too wide leaves its gap above" {
   scene = Scene(wide_stage, Ratio(1, 1), hanging(block_of("whale | dunes")))
   gap = Area { x: 260.0, y: 74.0, width: 400.0, height: 300.0 }
-  expect scene.bare == BareWall { area: gap, shape: Ratio(4, 3) }
+  expect scene.bare
+    == BareWall { area: gap, shape: Ratio(4, 3), filled_by: :beside(:top, [:whale, :dunes]) }
 }
 
 test "pictures keep their shapes, stay on the stage and don't overlap" (seed: u32, down: u8) {

@@ -90,14 +90,22 @@ fn clear_of(others: [Spot], spot: Spot) -> Spot {
   }
 }
 
-// The nearest dot, anywhere in or near the frame. A block on the floor takes a piece that's dragged
-// onto any part of it, but a click has to be on its dot, since a click on it picks it up instead.
-pub fn aimed_at(spots: [Spot], frame: Area, point: Point, is_dragging: Bool) -> Spot? {
+// The nearest dot, anywhere in or near the frame, except that all of the gap means the dot in it. A
+// block on the floor takes a piece that's dragged onto any part of it, but a click has to be on its
+// dot, since a click on the block picks it up instead.
+pub fn aimed_at(spots: [Spot], scene: Scene, point: Point, is_dragging: Bool) -> Spot? {
   in_reach = spots.filter(spot => match (spot.is_on_floor, is_dragging) {
-    (false, _) => frame.grown(frame_reach).contains(point)
+    (false, _) => scene.frame.grown(frame_reach).contains(point)
     (true, true) => spot.target.grown(5.0).contains(point)
     (true, false) => spot.at.distance(point) <= floor_reach
   })
 
-  in_reach.min_by(spot => spot.at.distance(point))
+  nearest = try in_reach.min_by(spot => spot.at.distance(point))
+  if scene.bare is some(bare)
+      and bare.area.contains(point)
+      and nearest.at.distance(point) > offset {
+    return in_reach.first_where(spot => spot.destination == bare.filled_by)
+  }
+
+  nearest
 }

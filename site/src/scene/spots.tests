@@ -9,7 +9,7 @@ fn aim(x: F64, y: F64, is_dragging: Bool = true) -> Destination? {
   board =
     Board.of([:fox, :moon, :cat, :owl], block_of("fox | moon"), [:single(:cat), :single(:owl)])
   scene = Scene(wide_stage, Ratio(2, 1), board else panic("the test's board is wrong"))
-  aimed_at(spots_for(scene, [:cat]), scene.frame, Point { x, y }, is_dragging)?.destination
+  aimed_at(spots_for(scene, [:cat]), scene, Point { x, y }, is_dragging)?.destination
 }
 
 test "a piece docks against the picture or the group whose edge it's nearest" {
@@ -27,6 +27,13 @@ test "a drag docks anywhere on a block on the floor, but not on itself, and a cl
   expect aim(400.0, 600.0) is none
 }
 
+test "the far corner of the gap still means the gap" {
+  board = Board.of([:fox, :cat], block_of("fox"), [:single(:cat)]) else panic("the board is wrong")
+  scene = Scene(wide_stage, Ratio(5, 4), board)
+  aim = aimed_at(spots_for(scene, [:cat]), scene, Point { x: 612.0, y: 75.0 }, true)
+  expect aim?.destination == Destination.beside(:right, [:fox])
+}
+
 test "every dot in the frame can be hit, even on a phone" {
   stage = each(wide_stage, narrow_stage)
   for exhibit in exhibits {
@@ -37,7 +44,7 @@ test "every dot in the frame can be hit, even on a phone" {
       scene = Scene(stage, puzzle.frame, board)
       spots = spots_for(scene, [picture])
       for spot in spots {
-        expect aimed_at(spots, scene.frame, spot.at.moved(3.0, 3.0), true) == spot
+        expect aimed_at(spots, scene, spot.at.moved(3.0, 3.0), true) == spot
       }
     }
   }

@@ -44,7 +44,9 @@ pub fn let_go() { pick_up([]) }
 
 pub fn aim_at(spot: Spot?) { @aim = spot }
 
-pub fn point_at(point: Point) { @aim = aimed_at(@spots, @scene.frame, point, false) }
+pub fn point_at(point: Point, is_dragging: Bool = false) {
+  @aim = aimed_at(@spots, @scene, point, is_dragging)
+}
 
 // Puts what's held where it's aimed, or else on the floor.
 pub fn put() {

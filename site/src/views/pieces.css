@@ -2,6 +2,9 @@
 .artwork { transition: transform var(--glide) }
 .on-floor { filter: drop-shadow(0 0 1px #fffaf0) drop-shadow(0 4px 4px #0008) }
 .piece[aria-pressed="true"] { filter: drop-shadow(0 0 2px var(--glow)) drop-shadow(0 0 2px var(--glow)) drop-shadow(0 0 12px var(--glow)) }
+.carried { opacity: 0 }
+.carried .artwork { transition: none }
+.copy { opacity: 0.85; cursor: grabbing; filter: drop-shadow(0 10px 10px #0008) }
 
 /* A clip waits for the pictures to settle before it shows. */
 .clip { animation: fasten 0.2s 0.3s backwards }

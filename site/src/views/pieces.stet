@@ -3,7 +3,9 @@ import ../rules/edges { Seam }
 import ../rules/pictures { Picture }
 import ../scene/geometry { Point }
 import ../scene/placed { Placed, Sprite }
+import ../scene/scene { Scene }
 import ../scene/spots { midpoint }
+import ../state/drag
 import ../state/hand
 import ./artwork { Artwork }
 import ./room { Box }
@@ -17,14 +19,26 @@ pub view Piece(sprite: Sprite) {
 
   <g
     class="piece"
+    class.carried={drag.carried_at is not none and hand.held.has(picture)}
     class.on-floor={hand.scene.on_floor(picture) is not none}
     role="button"
     aria-label={picture.title}
     aria-pressed={hand.held.has(picture)}
+    on.pointerdown={drag.begin(hand.group_of(picture), event)}
     on.click={choose(picture, event)}
   >
     <Artwork class="artwork" picture={picture} area={sprite.area}/>
     <Tag class="shape" text={shape} at={corner.moved(tag_width(shape) / 2.0 + 3.0, -12.0)}/>
+  </g>
+}
+
+// A copy of what's being dragged, drawn over everything else. The pictures themselves follow it
+// unseen, so that they can glide from there when it's dropped.
+pub view Carried(scene: Scene) {
+  <g class="copy" aria-hidden="true">
+    for sprite in scene.sprites() if hand.held.has(sprite.picture) {
+      <Artwork picture={sprite.picture} area={sprite.area}/>
+    }
   </g>
 }
 
@@ -44,6 +58,7 @@ pub view Clip(seam: Seam, hung: Placed) {
     class="clip"
     role="button"
     aria-label="Clip for {names(group)}"
+    on.pointerdown={drag.begin(group, event)}
     on.click={
       event.stop_propagation()
       hand.pick_up(group)

@@ -3,6 +3,7 @@ svg {
   width: 100%;
   height: 100%;
   overflow: visible;
+  touch-action: none;
   user-select: none;
 }
 

@@ -1,13 +1,18 @@
 // The room, with the frame on its wall and the pictures that are still on its floor.
 import ../rules/edges
+import ../state/drag
 import ../state/game
 import ../state/hand
-import ./pieces { Clip, Piece }
+import ./pieces { Carried, Clip, Piece }
 import ./room { Floor, Frame, Gap }
 import ./targets { Targets }
 
 pub view StageView() {
-  (stage, scene) = (hand.stage, hand.scene)
+  stage = hand.stage
+  scene = match (hand.held.first(), drag.carried_at) {
+    (some(picture), some(point)) => hand.scene.carrying(picture, point)
+    else => hand.scene
+  }
 
   fn follow(event: PointerEvent) {
     hand.point_at(hand.stage.point_under(event.x, event.y, event.width, event.height))
@@ -19,7 +24,7 @@ pub view StageView() {
     preserveAspectRatio="xMidYMax meet"
     role="group"
     aria-label="The wall"
-    on.pointermove={if hand.is_holding { follow(event) }}
+    on.pointermove={if hand.is_holding and drag.carried_at is none { follow(event) }}
     on.click={
       if not hand.is_holding { return }
       follow(event)
@@ -35,6 +40,7 @@ pub view StageView() {
       </text>
     }
     for sprite in scene.sprites() { <Piece sprite={sprite}/> }
+    if drag.carried_at is not none { <Carried scene={scene}/> }
     if hand.is_holding {
       <Targets/>
     } else if scene.hung is some(hung) {

@@ -1,0 +1,55 @@
+// Carrying a piece with a mouse or a finger.
+import browser
+import page
+import extra/sortable/dragging
+import ../rules/pictures { Picture }
+import ../scene/geometry { Point }
+import ./hand
+
+// A finger hides what's under it, so it carries a piece this many pixels above itself.
+const finger_clearance = 36.0
+
+var is_finger = false
+
+// Where on the stage the piece is, for as long as it's being dragged.
+var position: Point? = none
+pub live carried_at = if hand.is_holding { @position } else { none }
+
+live gesture = dragging.drag<List<Picture>>(
+  on.lift: lift(value),
+  on.follow: follow(),
+  on.drop: drop(),
+  on.cancel: cancel(),
+)
+
+// Call this at a press, which becomes a drag if the pointer then moves.
+pub fn begin(group: List<Picture>, event: PointerEvent) {
+  if @gesture.begin(group, event.handle, on_handle: true) { @is_finger = event.touch }
+}
+
+fn lift(group: [Picture]) {
+  // Otherwise letting go over the piece would count as a click on it.
+  @gesture.capture_in(document.element("div#room"))
+  hand.pick_up(group)
+  follow()
+}
+
+fn follow() {
+  stage = page.rect("#stage") else return
+  x = @gesture.pointer.x - stage.x
+  y = @gesture.pointer.y - stage.y - if @is_finger { finger_clearance } else { 0.0 }
+  point = hand.stage.point_under(x, y, stage.width, stage.height)
+  @position = point
+  hand.point_at(point, is_dragging: true)
+}
+
+fn drop() {
+  @position = none
+  hand.put()
+}
+
+pub fn cancel() {
+  @gesture.stop()
+  @position = none
+  hand.let_go()
+}
