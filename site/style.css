@@ -4,6 +4,11 @@
 
 :root {
   --font-heading: "Iowan Old Style", "Palatino Linotype", Palatino, Georgia, "Liberation Serif", serif;
+  --paper: #fbf5e6;
+  --ink: #2b2620;
+  --faint-ink: #6d624d;
+  --met: #2c7350;
+  --boards: #80583a;
   --glow: #ffd75e;
   --glide: 0.42s cubic-bezier(0.3, 0.9, 0.3, 1);
 }
@@ -11,3 +16,5 @@
 @media (prefers-reduced-motion: reduce) {
   :root { --glide: 0s }
 }
+
+h1, h2, h3 { font-family: var(--font-heading) }

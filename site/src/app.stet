@@ -1,12 +1,18 @@
 import site
 import ./state/drag
+import ./state/game
+import ./views/placard { Placard }
 import ./views/stage { StageView }
+import ./views/titles
 
 const config = site.Config { base: "./" }
 
 view Page() {
-  <div class="museum" on.keydown.escape={drag.cancel()}>
+  <div class="museum" data-room={titles.room_name(game.id)} on.keydown.escape={drag.cancel()}>
     <header><h1>"A Wall Without Gaps"</h1></header>
-    <main><div id="room"><StageView/></div></main>
+    <main>
+      <div id="room"><StageView/></div>
+      <div class="beside"><Placard/></div>
+    </main>
   </div>
 }

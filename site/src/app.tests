@@ -1,5 +1,5 @@
 import test_tabs { css, open_tab, role }
-import ./playing { gap, hang_pair, move, on_floor }
+import ./playing { gap, hang_pair, is_solved, met, move, on_floor }
 
 with test_tabs
 
@@ -22,7 +22,7 @@ test "the gap shows its own shape, until it's filled" {
 test "a group that's made on the floor is hung in one piece" {
   tab = open_tab("/?wall=3")
   move(tab, "Moon", "Dock above the Lemons")
-  expect on_floor(tab) == 3
+  expect on_floor(tab) == 3 and tab.texts(css(".group-shape")) == ["1:2"]
   move(tab, "Lemons", "Hang in the frame")
   expect on_floor(tab) == 1 and gap(tab) == "gap 1:1"
 }
@@ -52,4 +52,32 @@ test "a second click puts a picture back, and a click on another takes that one 
   tab.click("Fox")
   tab.click("Cat")
   expect on_floor(tab) == 1 and tab.attribute("Cat", "aria-pressed") == "true"
+}
+
+test "a wall is solved in either order, and stops being solved when a picture is lifted" {
+  (left, right) = each(("Fox", "Cat"), ("Cat", "Fox"))
+  tab = open_tab("/")
+  expect not is_solved(tab) and met(tab).is_empty()
+  hang_pair(tab, left, right)
+  expect is_solved(tab) and met(tab) == ["Hang both pictures", "Fill the 5:3 frame"]
+  tab.click("Cat")
+  expect not is_solved(tab)
+}
+
+test "a full frame isn't solved until its demand is met" {
+  tab = open_tab("/?wall=19")
+  hang_pair(tab, "Dunes", "Moon")
+  move(tab, "Peaks", "Dock above the Dunes and Moon")
+  move(tab, "Balloon", "Dock right of the Peaks, Dunes and Moon")
+  expect met(tab) == ["Hang all 4 pictures", "Fill the 5:3 frame"] and not is_solved(tab)
+  expect tab.is_visible("They share no edge")
+  move(tab, "Moon", "Swap with the Dunes")
+  expect is_solved(tab) and met(tab).last() == "Make the Balloon touch the Dunes"
+}
+
+test "the page fits a phone" {
+  tab = open_tab("/?wall=24")
+  tab.resize(360, 740)
+  expect tab.attribute(css("#stage"), "viewBox") == "0 0 400 500"
+  expect not tab.overflows_horizontally(css("html"))
 }

@@ -16,3 +16,8 @@ pub fn hang_pair(tab: BrowserTab, left: Str, right: Str) {
 pub fn gap(tab: BrowserTab) -> Text { tab.texts(css(".gap")).join("") }
 
 pub fn on_floor(tab: BrowserTab) -> Int { tab.count(css(".piece.on-floor")) }
+
+pub fn is_solved(tab: BrowserTab) -> Bool { tab.is_visible("Not a gap in sight.") }
+
+// The goals that are ticked.
+pub fn met(tab: BrowserTab) -> List<Text> { tab.texts(css(".goal.met b")) }

@@ -42,7 +42,7 @@ pub const narrow_stage = Stage {
   wall: Area { x: 28.0, y: 42.0, width: 344.0, height: 250.0 },
   molding: 14.0,
   baseboard: 380.0,
-  floor: Area { x: 8.0, y: 334.0, width: 384.0, height: 152.0 },
+  floor: Area { x: 8.0, y: 334.0, width: 384.0, height: 144.0 },
   blocks_in_a_row: 4,
 }
 

@@ -5,6 +5,7 @@ import extra/sortable/dragging
 import ../rules/pictures { Picture }
 import ../scene/geometry { Point }
 import ./hand
+import ./screen
 
 // A finger hides what's under it, so it carries a piece this many pixels above itself.
 const finger_clearance = 36.0
@@ -38,7 +39,7 @@ fn follow() {
   stage = page.rect("#stage") else return
   x = @gesture.pointer.x - stage.x
   y = @gesture.pointer.y - stage.y - if @is_finger { finger_clearance } else { 0.0 }
-  point = hand.stage.point_under(x, y, stage.width, stage.height)
+  point = screen.stage.point_under(x, y, stage.width, stage.height)
   @position = point
   hand.point_at(point, is_dragging: true)
 }

@@ -10,6 +10,8 @@ pub var id = @wanted
 pub var wall = @id.wall()
 pub var board = Board(@wall.puzzle.pictures)
 
+pub live is_solved = @board.hung is some(block) and @wall.puzzle.is_solved_by(block)
+
 task follow_address {
   restart on @wanted
 

@@ -3,19 +3,20 @@
 import ../rules/board { Board, Destination }
 import ../rules/pictures { Picture }
 import ../scene/geometry { Point }
-import ../scene/scene { Scene, wide_stage }
+import ../scene/scene { Scene }
 import ../scene/spots { Spot, aimed_at, spots_for }
 import ./game
+import ./screen
 
 pub var held = List<Picture>()
 pub var aim: Spot? = none
 
 pub live is_holding = not @held.is_empty()
-pub live stage = wide_stage
+pub live shows_solved = game.is_solved and not @is_holding
 
 // The board as it's shown, with what's held taken down to the floor and the rest closed up.
 pub live shown = after_carrying(game.board, @held, :floor)
-pub live scene = Scene(@stage, game.wall.puzzle.frame, @shown)
+pub live scene = Scene(screen.stage, game.wall.puzzle.frame, @shown)
 pub live spots = if @is_holding { spots_for(@scene, @held) } else { List<Spot>() }
 
 fn after_carrying(take board: Board, group: [Picture], destination: Destination) -> Board {
@@ -25,7 +26,7 @@ fn after_carrying(take board: Board, group: [Picture], destination: Destination)
 }
 
 task let_go_when_things_change {
-  restart on game.board, @stage
+  restart on game.board, screen.stage
 
   let_go()
 }

@@ -6,6 +6,9 @@
 .carried .artwork { transition: none }
 .copy { opacity: 0.85; cursor: grabbing; filter: drop-shadow(0 10px 10px #0008) }
 
+.shape, .clip { opacity: var(--fittings, 1) }
+.clip:hover, .clip:focus-visible { opacity: 1 }
+
 /* A clip waits for the pictures to settle before it shows. */
 .clip { animation: fasten 0.2s 0.3s backwards }
 .clip circle { fill: transparent }

@@ -1,6 +1,6 @@
 .baseboard { fill: color-mix(in srgb, var(--wall), black 28%) }
 .baseboard-top { fill: color-mix(in srgb, var(--wall), white 9%) }
-.boards { fill: #80583a }
+.boards { fill: var(--boards) }
 .joint { fill: #5e3f29 }
 
 .lamplight { fill: url(#lamplight); opacity: var(--lamp, 0.22); transition: opacity 1.2s 0.3s }
@@ -8,7 +8,7 @@
 .groove { fill: #6b481533; stroke: #6b481599 }
 .beads { fill: none; stroke: #f8e6b0; stroke-linecap: round }
 .lip { fill: #6b4815; stroke: #f8e6b0 }
-.backing { fill: #e9e0cd }
+.backing { fill: var(--backing, #e9e0cd); transition: fill 0s var(--backing-delay, 0s) }
 
 text { text-anchor: middle; dominant-baseline: central }
 .plate rect { fill: #f0d590; stroke: #8a6224; filter: drop-shadow(0 2px 2px #0006) }

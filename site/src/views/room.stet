@@ -60,8 +60,6 @@ pub view Frame(area: Area, shape: Ratio, molding: F64) {
 
 // The bare part of the frame, with its own proportions, which are the best clue to what's missing.
 pub view Gap(bare: BareWall) {
-  center = bare.area.center()
-
   <g class="gap">
     <defs>
       <pattern
@@ -76,12 +74,21 @@ pub view Gap(bare: BareWall) {
     </defs>
     <Box area={bare.area} fill="url(#hatch)"/>
     if min(bare.area.width, bare.area.height) > 16.0 {
-      is_upright = bare.area.width < 90.0 and bare.area.height > bare.area.width
-      <text transform="translate({center.x} {center.y}) rotate({if is_upright { -90 } else { 0 }})">
-        "gap {bare.shape.text()}"
-      </text>
+      <text transform={label_position(bare.area)}>"gap {bare.shape.text()}"</text>
     }
   </g>
+}
+
+// In a thin gap the label runs along it, and keeps clear of the dot in its middle.
+fn label_position(gap: Area) -> Text {
+  center = gap.center()
+  if gap.width < 120.0 {
+    "translate({center.x} {gap.y + gap.height / 4.0}) rotate(-90)"
+  } else if gap.height < 80.0 {
+    "translate({gap.x + gap.width / 4.0} {center.y})"
+  } else {
+    "translate({center.x} {center.y})"
+  }
 }
 
 pub view Box(area: Area, ...rect) {

@@ -8,3 +8,9 @@ svg {
 }
 
 .invitation { font: italic 20px var(--font-heading); fill: #6f5f40; text-anchor: middle; dominant-baseline: central }
+
+.group-shape { --tag-paper: var(--glow) }
+
+/* When the wall is done the lamp comes up, and the labels and clips get out of the way. The backing
+   goes dark, since a pale one would glint through the seams where they fall between two pixels. */
+.solved { --lamp: 0.85; --fittings: 0; --backing: #2b2620; --backing-delay: 0.45s }

@@ -1,25 +1,29 @@
 // The room, with the frame on its wall and the pictures that are still on its floor.
 import ../rules/edges
+import ../scene/spots { midpoint }
 import ../state/drag
 import ../state/game
 import ../state/hand
+import ../state/screen
 import ./pieces { Carried, Clip, Piece }
 import ./room { Floor, Frame, Gap }
+import ./tag { Tag }
 import ./targets { Targets }
 
 pub view StageView() {
-  stage = hand.stage
+  stage = screen.stage
   scene = match (hand.held.first(), drag.carried_at) {
     (some(picture), some(point)) => hand.scene.carrying(picture, point)
     else => hand.scene
   }
 
   fn follow(event: PointerEvent) {
-    hand.point_at(hand.stage.point_under(event.x, event.y, event.width, event.height))
+    hand.point_at(screen.stage.point_under(event.x, event.y, event.width, event.height))
   }
 
   <svg
     id="stage"
+    class.solved={hand.shows_solved}
     viewBox="0 0 {stage.width} {stage.height}"
     preserveAspectRatio="xMidYMax meet"
     role="group"
@@ -40,6 +44,13 @@ pub view StageView() {
       </text>
     }
     for sprite in scene.sprites() { <Piece sprite={sprite}/> }
+    for placed in scene.floor if placed.sprites.size > 1 key placed.block {
+      <Tag
+        class="group-shape"
+        text={placed.shape.text()}
+        at={midpoint(placed.area, :bottom, -12.0)}
+      />
+    }
     if drag.carried_at is not none { <Carried scene={scene}/> }
     if hand.is_holding {
       <Targets/>

@@ -1,0 +1,55 @@
+aside {
+  position: relative;
+  display: flex;
+  flex-direction: column;
+  gap: 16px;
+  max-height: 100%;
+  padding: 22px;
+  overflow-y: auto;
+  border-radius: 3px;
+  background: var(--paper);
+  color: var(--ink);
+  box-shadow: 0 6px 16px #0006;
+}
+
+hgroup p {
+  margin: 0;
+  color: var(--faint-ink);
+  font-size: 0.72rem;
+  font-weight: 600;
+  letter-spacing: 0.09em;
+  text-transform: uppercase;
+}
+h2 { margin: 2px 0 0; font-size: 1.65rem; font-weight: 400; line-height: 1.15 }
+h3 { margin: 0; color: var(--met); font-size: 1.35rem; font-style: italic; font-weight: 400 }
+
+ul { display: grid; gap: 11px; margin: 0; padding: 0; list-style: none }
+.goal { display: flex; align-items: center; gap: 4px; margin: 0 }
+.goal div { flex: 1; line-height: 1.25 }
+.goal b { display: block; font-weight: 600 }
+.goal small { color: var(--faint-ink); font-size: 0.82rem }
+.goal img { max-width: 44px; max-height: 32px; border-radius: 0 }
+
+.tick {
+  display: grid;
+  flex: none;
+  place-items: center;
+  width: 22px;
+  height: 22px;
+  margin-inline-end: 7px;
+  border: 1.5px solid #b3a68b;
+  border-radius: 50%;
+  color: white;
+  transition: background 0.3s;
+}
+.met .tick { border-color: var(--met); background: var(--met) }
+
+.news { display: grid; gap: 10px }
+.news p { margin: 0 }
+.lesson { font: italic 1rem/1.4 var(--font-heading); color: #4f4636 }
+
+@media (width < 860px) {
+  aside { gap: 10px; max-height: none; padding: 14px 16px }
+  h2 { font-size: 1.3rem }
+  ul { gap: 7px }
+}

@@ -1,0 +1,37 @@
+// The card beside the frame, which says what the wall asks for.
+import icons { Icon }
+import ../state/game
+import ../state/hand
+import ./goals { Goal, goals }
+import ./titles
+
+pub view Placard() {
+  <aside class="light" aria-label="About this wall">
+    <hgroup>
+      <p>{titles.subtitle(game.id)}</p>
+      <h2>{titles.title(game.id)}</h2>
+    </hgroup>
+    <ul>
+      for goal in goals(game.wall.puzzle, hand.shown.hung) { <GoalRow goal={goal}/> }
+    </ul>
+    <div class="news" role="status">
+      if hand.shows_solved {
+        <h3>"Not a gap in sight."</h3>
+      } else if titles.lesson(game.id) is some(lesson) {
+        <p class="lesson">{lesson}</p>
+      }
+    </div>
+  </aside>
+}
+
+view GoalRow(goal: Goal) {
+  <li class="goal" class.met={goal.is_met}>
+    <span class="tick" role="img" aria-label={if goal.is_met { "Done" } else { "To do" }}>
+      if goal.is_met { <Icon name={icons.check}/> }
+    </span>
+    <div><b>{goal.text}</b><small>{goal.detail}</small></div>
+    for picture in goal.pictures key picture {
+      <img src="./pictures/{picture.name}.svg" alt=""/>
+    }
+  </li>
+}
