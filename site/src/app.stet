@@ -1,4 +1,5 @@
 import site
+import widgets/tooltips
 import ./state/drag
 import ./state/game
 import ./views/placard { Placard }
@@ -14,5 +15,6 @@ view Page() {
       <div id="room"><StageView/></div>
       <div class="beside"><Placard/></div>
     </main>
+    <tooltips.Tooltips/>
   </div>
 }

@@ -1,27 +1,88 @@
-// The wall that's being played, which the page's address names.
+// The wall that's being played, and the player's progress on every wall.
 import router
+import storage
+import extra/undo
+import ../rules/block { Block }
 import ../rules/board { Board, Destination }
+import ../rules/museum { exhibits }
 import ../rules/pictures { Picture }
 import ../rules/wall_id { WallId }
+import ./saved { SavedWall }
 
-live wanted = WallId.parse(router.query("wall") else "") else WallId.numbered(1)
+live progress = storage.slot("walls", Map<Text, SavedWall>(), on.outside_change: catch_up())
+live wanted = WallId.parse(router.query("wall") else "")
 
-pub var id = @wanted
+pub var id = @wanted else first_unsolved() else WallId.numbered(1)
 pub var wall = @id.wall()
-pub var board = Board(@wall.puzzle.pictures)
+pub var board = saved_wall(@id).board(@wall.puzzle)
+var history = undo.History<Board>.new()
 
 pub live is_solved = @board.hung is some(block) and @wall.puzzle.is_solved_by(block)
+pub live is_untouched = @board.floor.size == @board.pictures.size and @board.hung is none
+pub live can_undo = @history.can_undo()
+pub live can_redo = @history.can_redo()
 
+// The address always names the wall, so that a reload, a link and Back all come to the same one.
 task follow_address {
   restart on @wanted
 
-  if @wanted != @id { open(@wanted) }
+  match @wanted {
+    none => router.replace("?wall={@id.key()}")
+    some(chosen) => if chosen != @id { open(chosen) }
+  }
 }
 
 fn open(chosen: WallId) {
   @id = chosen
   @wall = chosen.wall()
-  @board = Board(@wall.puzzle.pictures)
+  @board = saved_wall(chosen).board(@wall.puzzle)
+  @history.clear()
 }
 
-pub fn carry(group: [Picture], destination: Destination) { @board.carry(group, destination) }
+// Another tab has saved something. If it moved this wall's pictures, Undo mustn't erase that.
+fn catch_up() {
+  var here = saved_wall(@id)
+  here.keep(@board, @wall.puzzle)
+  if here != saved_wall(@id) { open(@id) }
+}
+
+fn saved_wall(wall_id: WallId) -> SavedWall { @progress.value.get(wall_id.key()) else SavedWall {} }
+
+// How the player last solved a wall, if they have.
+pub fn solution(wall_id: WallId) -> Block? {
+  saved_wall(wall_id).solved_with(wall_id.wall().puzzle)
+}
+
+fn first_unsolved() -> WallId? {
+  for number in 1..=exhibits.size {
+    if solution(:numbered(number)) is none { return WallId.numbered(number) }
+  }
+
+  none
+}
+
+pub fn carry(group: [Picture], destination: Destination) {
+  change(it => it.carry(group, destination))
+}
+
+pub fn separate(group: [Picture]) { change(it => it.separate(group)) }
+
+pub fn start_over() { change(it => it = Board(it.pictures)) }
+
+fn change(make_change: fn(edit Board)) {
+  @history.change(edit @board, make_change)
+  save()
+}
+
+pub fn undo_move() {
+  if @history.undo(edit @board) { save() }
+}
+
+pub fn redo_move() {
+  if @history.redo(edit @board) { save() }
+}
+
+fn save() {
+  (key, current, puzzle) = (@id.key(), @board, @wall.puzzle)
+  @progress.change(walls => walls.get_or_insert(key, SavedWall {}).keep(current, puzzle))
+}

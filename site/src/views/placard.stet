@@ -21,7 +21,34 @@ pub view Placard() {
         <p class="lesson">{lesson}</p>
       }
     </div>
+    <Tools/>
   </aside>
+}
+
+view Tools() {
+  <footer>
+    <button
+      class="ghost icon"
+      aria-label="Undo"
+      data-tip="Undo"
+      disabled={not game.can_undo}
+      on.click={game.undo_move()}
+    >
+      <Icon name={icons.undo_2}/>
+    </button>
+    <button
+      class="ghost icon"
+      aria-label="Redo"
+      data-tip="Redo"
+      disabled={not game.can_redo}
+      on.click={game.redo_move()}
+    >
+      <Icon name={icons.redo_2}/>
+    </button>
+    <button class="ghost" disabled={game.is_untouched} on.click={game.start_over()}>
+      "Start over"
+    </button>
+  </footer>
 }
 
 view GoalRow(goal: Goal) {
