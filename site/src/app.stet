@@ -1,6 +1,6 @@
 import site
 import widgets/tooltips
-import ./state/drag
+import ./state/commands
 import ./state/game
 import ./views/placard { Placard }
 import ./views/stage { StageView }
@@ -9,7 +9,7 @@ import ./views/titles
 const config = site.Config { base: "./" }
 
 view Page() {
-  <div class="museum" data-room={titles.room_name(game.id)} on.keydown.escape={drag.cancel()}>
+  <div class="museum" data-room={titles.room_name(game.id)} on.keydown={commands.press(event)}>
     <header><h1>"A Wall Without Gaps"</h1></header>
     <main>
       <div id="room"><StageView/></div>

@@ -81,3 +81,24 @@ test "the page fits a phone" {
   expect tab.attribute(css("#stage"), "viewBox") == "0 0 400 500"
   expect not tab.overflows_horizontally(css("html"))
 }
+
+test "the placard tells what a move would make, before it's made" {
+  tab = open_tab("/?wall=3")
+  hang_pair(tab, "Fox", "Moon")
+  tab.click("Lemons")
+  expect tab.texts(css(".holding")) == ["You're holding the Lemons. Choose a dot."]
+  tab.focus("Dock below the Fox and Moon")
+  expect tab.texts(css(".holding")) == ["Dock below the Fox and Moon, to make 2:3"]
+  expect tab.count(css(".preview image")) == 3
+}
+
+test "a clip knows its group's shape, and the group can be taken apart" {
+  tab = open_tab("/?wall=3")
+  hang_pair(tab, "Fox", "Moon")
+  move(tab, "Lemons", "Dock below the Moon")
+  expect tab.texts(css(".reach-shape")) == ["1:2", "3:2"]
+  move(tab, "Clip for the Moon and Lemons", "Put down")
+  expect on_floor(tab) == 2 and tab.count(css(".group-shape")) == 1
+  move(tab, "Moon", "Take apart")
+  expect on_floor(tab) == 2 and tab.count(css(".group-shape")) == 0
+}

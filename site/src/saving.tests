@@ -21,7 +21,7 @@ test "Undo with a picture in hand lets go of it" {
   tab = open_tab("/")
   move(tab, "Fox", "Hang in the frame")
   tab.click("Cat")
-  tab.click("Undo")
+  tab.press("ctrl+z")
   expect on_floor(tab) == 2 and tab.count(css(".dot")) == 0
 }
 

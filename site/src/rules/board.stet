@@ -71,6 +71,11 @@ pub fn Board.carry(edit self, group: [Picture], destination: Destination) {
   }
 }
 
+// The block that one of this wall's groups is in, on the floor or else in the frame.
+pub fn Board.block_with(self, group: [Picture]) -> Block? {
+  if @find_on_floor(group) is some(at) { @floor[at] } else { @hung }
+}
+
 // The position of the floor's block that has any of the group in it.
 pub fn Board.find_on_floor(self, group: [Picture]) -> Int? {
   @floor.find_where(block => edits.only(block, group) is not none)

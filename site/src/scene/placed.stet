@@ -1,5 +1,6 @@
 // A block that has been given a place on the stage.
 import ../rules/block { Block }
+import ../rules/edits
 import ../rules/layout { lay_out }
 import ../rules/pictures { Picture }
 import ../rules/ratio { Ratio }
@@ -36,4 +37,8 @@ pub fn Placed.area_of(self, group: [Picture]) -> Area {
   for area in areas { whole = whole.union(area) }
 
   whole
+}
+
+pub fn Placed.shape_of(self, group: [Picture]) -> Ratio {
+  lay_out(edits.only(@block, group) else panic("the group isn't in this block")).shape()
 }

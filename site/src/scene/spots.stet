@@ -109,3 +109,22 @@ pub fn aimed_at(spots: [Spot], scene: Scene, point: Point, is_dragging: Bool) ->
 
   nearest
 }
+
+// The next dot for an arrow key. One that's straight ahead is preferred to one that's nearer.
+pub fn next_toward(spots: [Spot], from: Point, side: Side) -> Spot? {
+  spots.filter(spot => progress(from, spot.at, side).0 > 1.0).min_by(spot => {
+    (ahead, aside) = progress(from, spot.at, side)
+    ahead + 2.0 * aside.abs()
+  })
+}
+
+// How far `to` is ahead of `from`, and how far off to one side.
+fn progress(from: Point, to: Point, side: Side) -> (F64, F64) {
+  (dx, dy) = (to.x - from.x, to.y - from.y)
+  match side {
+    :left => (-dx, dy)
+    :right => (dx, dy)
+    :top => (-dy, dx)
+    :bottom => (dy, dx)
+  }
+}

@@ -1,10 +1,11 @@
 // What the player is holding, and where they're aiming it. Picking something up doesn't change the
 // game's board, so an interrupted move has nothing to undo.
 import ../rules/board { Board, Destination }
+import ../rules/edits { Side }
 import ../rules/pictures { Picture }
 import ../scene/geometry { Point }
 import ../scene/scene { Scene }
-import ../scene/spots { Spot, aimed_at, spots_for }
+import ../scene/spots { Spot, aimed_at, next_toward, spots_for }
 import ./game
 import ./screen
 
@@ -18,6 +19,10 @@ pub live shows_solved = game.is_solved and not @is_holding
 pub live shown = after_carrying(game.board, @held, :floor)
 pub live scene = Scene(screen.stage, game.wall.puzzle.frame, @shown)
 pub live spots = if @is_holding { spots_for(@scene, @held) } else { List<Spot>() }
+
+// The block that would come of putting what's held where it's aimed.
+pub live outcome = after_carrying(game.board, @held, @destination).block_with(@held)
+live destination = @aim?.destination else Destination.floor
 
 fn after_carrying(take board: Board, group: [Picture], destination: Destination) -> Board {
   var changed = board
@@ -49,8 +54,28 @@ pub fn point_at(point: Point, is_dragging: Bool = false) {
   @aim = aimed_at(@spots, @scene, point, is_dragging)
 }
 
+// The keyboard starts at the gap, which is the likeliest place.
+pub fn aim_at_gap() {
+  @aim = @spots.first_where(spot => spot.destination == @scene.bare?.filled_by) else @spots.first()
+}
+
+pub fn aim_toward(side: Side) {
+  from = @aim?.at else return aim_at_gap()
+  if next_toward(@spots, from, side) is some(next) { @aim = next }
+}
+
 // Puts what's held where it's aimed, or else on the floor.
 pub fn put() {
-  game.carry(@held, @aim?.destination else :floor)
+  game.carry(@held, @destination)
+  let_go()
+}
+
+pub fn put_down() {
+  @aim = none
+  put()
+}
+
+pub fn take_apart() {
+  if @held.size > 1 { game.separate(@held) }
   let_go()
 }

@@ -18,16 +18,20 @@ pub view Piece(sprite: Sprite) {
   corner = Point { x: sprite.area.x, y: sprite.area.bottom() }
 
   <g
+    id="piece-{picture.name}"
     class="piece"
     class.carried={drag.carried_at is not none and hand.held.has(picture)}
     class.on-floor={hand.scene.on_floor(picture) is not none}
     role="button"
+    tabindex="0"
     aria-label={picture.title}
     aria-pressed={hand.held.has(picture)}
     on.pointerdown={drag.begin(hand.group_of(picture), event)}
     on.click={choose(picture, event)}
+    on.keydown={choose_by_key(hand.group_of(picture), event)}
   >
     <Artwork class="artwork" picture={picture} area={sprite.area}/>
+    <Box class="focus-ring" area={sprite.area.grown(-3.0)}/>
     <Tag class="shape" text={shape} at={corner.moved(tag_width(shape) / 2.0 + 3.0, -12.0)}/>
   </g>
 }
@@ -49,23 +53,40 @@ fn choose(picture: Picture, event: PointerEvent) {
   if hand.held.has(picture) { hand.let_go() } else { hand.pick_up(hand.group_of(picture)) }
 }
 
+fn choose_by_key(group: [Picture], key: KeyEvent) {
+  if hand.is_holding or not is_activation(key) { return }
+  key.prevent_default()
+  key.stop_propagation()
+  hand.pick_up(group)
+  hand.aim_at_gap()
+}
+
+pub fn is_activation(key: KeyEvent) -> Bool { key.key is "Enter" | " " and not key.repeat }
+
 // A clip picks up both of the parts that it joins.
 pub view Clip(seam: Seam, hung: Placed) {
   group = seam.pictures()
+  shape = hung.shape_of(group)
   at = midpoint(hung.area_of(seam.before), seam.edge().side, 0.0)
 
   <g
     class="clip"
     role="button"
+    tabindex="0"
     aria-label="Clip for {names(group)}"
     on.pointerdown={drag.begin(group, event)}
     on.click={
       event.stop_propagation()
       hand.pick_up(group)
     }
+    on.keydown={choose_by_key(group, event)}
   >
     <Box class="reach" area={hung.area_of(group)}/>
-    <g transform="translate({at.x} {at.y}) rotate({if seam.axis == :row { 0 } else { 90 }})">
+    <Tag class="reach-shape" text={shape.text()} at={at.moved(0.0, -28.0)}/>
+    <g
+      class="brass"
+      transform="translate({at.x} {at.y}) rotate({if seam.axis == :row { 0 } else { 90 }})"
+    >
       <circle r="15"/>
       <rect x="-14" y="-7" width="28" height="14" rx="7"/>
       <path d="M-7 0h.1M7 0h.1"/>

@@ -44,11 +44,11 @@ ul { display: grid; gap: 11px; margin: 0; padding: 0; list-style: none }
 }
 .met .tick { border-color: var(--met); background: var(--met) }
 
-.news { display: grid; gap: 10px }
+.news { display: grid; align-content: center; gap: 10px; min-height: 92px }
 .news p { margin: 0 }
 .lesson { font: italic 1rem/1.4 var(--font-heading); color: #4f4636 }
 
-footer { display: flex; gap: 2px; margin: 0 -8px -10px; padding-top: 8px; border-top: 1px solid #e2d7bd }
+footer { display: flex; gap: 4px; margin: 0 -8px -10px; padding-top: 8px; border-top: 1px solid #e2d7bd }
 
 @media (width < 860px) {
   aside { gap: 10px; max-height: none; padding: 14px 16px }

@@ -3,6 +3,7 @@ import icons { Icon }
 import ../state/game
 import ../state/hand
 import ./goals { Goal, goals }
+import ./holding { Holding, HoldingButtons }
 import ./titles
 
 pub view Placard() {
@@ -15,40 +16,42 @@ pub view Placard() {
       for goal in goals(game.wall.puzzle, hand.shown.hung) { <GoalRow goal={goal}/> }
     </ul>
     <div class="news" role="status">
-      if hand.shows_solved {
+      if hand.is_holding {
+        <Holding/>
+      } else if hand.shows_solved {
         <h3>"Not a gap in sight."</h3>
       } else if titles.lesson(game.id) is some(lesson) {
         <p class="lesson">{lesson}</p>
       }
     </div>
-    <Tools/>
+    <footer>
+      if hand.is_holding { <HoldingButtons/> } else { <Tools/> }
+    </footer>
   </aside>
 }
 
 view Tools() {
-  <footer>
-    <button
-      class="ghost icon"
-      aria-label="Undo"
-      data-tip="Undo"
-      disabled={not game.can_undo}
-      on.click={game.undo_move()}
-    >
-      <Icon name={icons.undo_2}/>
-    </button>
-    <button
-      class="ghost icon"
-      aria-label="Redo"
-      data-tip="Redo"
-      disabled={not game.can_redo}
-      on.click={game.redo_move()}
-    >
-      <Icon name={icons.redo_2}/>
-    </button>
-    <button class="ghost" disabled={game.is_untouched} on.click={game.start_over()}>
-      "Start over"
-    </button>
-  </footer>
+  <button
+    class="ghost icon"
+    aria-label="Undo"
+    data-tip="Undo"
+    disabled={not game.can_undo}
+    on.click={game.undo_move()}
+  >
+    <Icon name={icons.undo_2}/>
+  </button>
+  <button
+    class="ghost icon"
+    aria-label="Redo"
+    data-tip="Redo"
+    disabled={not game.can_redo}
+    on.click={game.redo_move()}
+  >
+    <Icon name={icons.redo_2}/>
+  </button>
+  <button class="ghost" disabled={game.is_untouched} on.click={game.start_over()}>
+    "Start over"
+  </button>
 }
 
 view GoalRow(goal: Goal) {

@@ -2,6 +2,7 @@ svg {
   display: block;
   width: 100%;
   height: 100%;
+  outline: none;
   overflow: visible;
   touch-action: none;
   user-select: none;

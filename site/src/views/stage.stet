@@ -5,7 +5,7 @@ import ../state/drag
 import ../state/game
 import ../state/hand
 import ../state/screen
-import ./pieces { Carried, Clip, Piece }
+import ./pieces { Carried, Clip, Piece, is_activation }
 import ./room { Floor, Frame, Gap }
 import ./tag { Tag }
 import ./targets { Targets }
@@ -21,6 +21,15 @@ pub view StageView() {
     hand.point_at(screen.stage.point_under(event.x, event.y, event.width, event.height))
   }
 
+  // The focus may be on a dot that's about to go, so it moves to what was carried.
+  fn put_by_key(key: KeyEvent) {
+    if not is_activation(key) { return }
+    picture = hand.held.first() else return
+    key.prevent_default()
+    hand.put()
+    Window.focus("piece-{picture.name}")
+  }
+
   <svg
     id="stage"
     class.solved={hand.shows_solved}
@@ -29,6 +38,7 @@ pub view StageView() {
     role="group"
     aria-label="The wall"
     on.pointermove={if hand.is_holding and drag.carried_at is none { follow(event) }}
+    on.keydown={put_by_key(event)}
     on.click={
       if not hand.is_holding { return }
       follow(event)

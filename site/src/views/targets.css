@@ -6,7 +6,7 @@
   pointer-events: none;
 }
 
-.dot { cursor: pointer; animation: appear 0.4s }
+.dot { cursor: pointer; outline: none; animation: appear 0.4s }
 .dot > g { transition: scale 0.12s; scale: var(--dot-scale, 1) }
 .dot circle { fill: #fffaf0; stroke: #3d2a0c; stroke-width: 1.2 }
 .dot path { fill: none; stroke: #3d2a0c; stroke-width: 1.5; stroke-linecap: round; stroke-linejoin: round }

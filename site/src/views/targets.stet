@@ -34,8 +34,10 @@ view Dot(spot: Spot) {
     class.major={spot.destination == :empty_frame}
     class.swap={spot.destination is :instead_of(_)}
     role="button"
+    tabindex="0"
     aria-label={describe(spot.destination)}
     transform="translate({spot.at.x} {spot.at.y})"
+    on.focus={hand.aim_at(spot)}
     on.click={
       event.stop_propagation()
       hand.aim_at(spot)
