@@ -18,3 +18,10 @@
 }
 
 h1, h2, h3 { font-family: var(--font-heading) }
+
+/* Each room has its own paint. */
+[data-room="foyer"] { --wall: #27504b }
+[data-room="gallery"] { --wall: #2d4468 }
+[data-room="patron"] { --wall: #6a2a31 }
+[data-room="salon"] { --wall: #473355 }
+[data-room="annex"] { --wall: #3b4046 }

@@ -5,12 +5,14 @@ import ./state/game
 import ./views/placard { Placard }
 import ./views/stage { StageView }
 import ./views/titles
+import ./views/top_bar { TopBar }
 
 const config = site.Config { base: "./" }
 
 view Page() {
   <div class="museum" data-room={titles.room_name(game.id)} on.keydown={commands.press(event)}>
-    <header><h1>"A Wall Without Gaps"</h1></header>
+    <title>"{titles.title(game.id)} · A Wall Without Gaps"</title>
+    <TopBar/>
     <main>
       <div id="room"><StageView/></div>
       <div class="beside"><Placard/></div>

@@ -53,7 +53,7 @@ pub fn solution(wall_id: WallId) -> Block? {
   saved_wall(wall_id).solved_with(wall_id.wall().puzzle)
 }
 
-fn first_unsolved() -> WallId? {
+pub fn first_unsolved() -> WallId? {
   for number in 1..=exhibits.size {
     if solution(:numbered(number)) is none { return WallId.numbered(number) }
   }

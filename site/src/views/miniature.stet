@@ -4,7 +4,7 @@ import ../rules/ratio { Ratio }
 import ../scene/geometry { Area }
 import ../scene/placed { place }
 import ./artwork { Artwork }
-import ./room { Box }
+import ./box { Box }
 
 const space = Area { x: 6.0, y: 6.0, width: 168.0, height: 108.0 }
 

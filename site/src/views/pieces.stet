@@ -8,7 +8,7 @@ import ../scene/spots { midpoint }
 import ../state/drag
 import ../state/hand
 import ./artwork { Artwork }
-import ./room { Box }
+import ./box { Box }
 import ./tag { Tag, tag_width }
 import ./wording { names }
 

@@ -2,6 +2,7 @@
 import icons { Icon }
 import ../state/game
 import ../state/hand
+import ../state/travel
 import ./goals { Goal, goals }
 import ./holding { Holding, HoldingButtons }
 import ./titles
@@ -20,6 +21,9 @@ pub view Placard() {
         <Holding/>
       } else if hand.shows_solved {
         <h3>"Not a gap in sight."</h3>
+        <button class="primary" on.click={travel.to_next()}>
+          "Next wall" <Icon name={icons.arrow_right}/>
+        </button>
       } else if titles.lesson(game.id) is some(lesson) {
         <p class="lesson">{lesson}</p>
       }

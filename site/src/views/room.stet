@@ -2,6 +2,7 @@
 import ../rules/ratio { Ratio }
 import ../scene/geometry { Area }
 import ../scene/scene { BareWall, Stage }
+import ./box { Box }
 
 // The floor runs on past the stage's edges, to fill a window of any width.
 const far = 4000.0
@@ -89,8 +90,4 @@ fn label_position(gap: Area) -> Text {
   } else {
     "translate({center.x} {center.y})"
   }
-}
-
-pub view Box(area: Area, ...rect) {
-  <rect x={area.x} y={area.y} width={area.width} height={area.height} .../>
 }

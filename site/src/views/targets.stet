@@ -3,7 +3,7 @@ import ../rules/edits { Side }
 import ../scene/geometry { Area, around }
 import ../scene/spots { Spot, midpoint }
 import ../state/hand
-import ./room { Box }
+import ./box { Box }
 import ./wording { describe }
 
 const bar_thickness = 9.0
