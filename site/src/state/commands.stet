@@ -5,7 +5,7 @@ import ./drag
 import ./game
 import ./hand
 
-pub type Action = aim(Side) | cancel | put_down | take_apart | undo | redo
+pub type Action = aim(Side) | cancel | put_down | take_apart | undo | redo | hint
 
 pub const while_holding: List<Command<Action>> = [
   Command { id: :aim(:left), label: "Aim left", keys: "left" },
@@ -20,6 +20,7 @@ pub const while_holding: List<Command<Action>> = [
 pub const at_any_time: List<Command<Action>> = [
   Command { id: :undo, label: "Undo", keys: "mod+z" },
   Command { id: :redo, label: "Redo", keys: "mod+shift+z" },
+  Command { id: :hint, label: "Take a hint", keys: "h" },
 ]
 
 var listener = shortcuts.Listener()
@@ -34,5 +35,6 @@ pub fn press(key: KeyEvent) {
     :take_apart => hand.take_apart()
     :undo => game.undo_move()
     :redo => game.redo_move()
+    :hint => game.take_hint()
   }
 }

@@ -19,6 +19,10 @@ var history = undo.History<Board>.new()
 
 pub live is_solved = @board.hung is some(block) and @wall.puzzle.is_solved_by(block)
 pub live is_untouched = @board.floor.size == @board.pictures.size and @board.hung is none
+pub live hints = saved_wall(@id).hints
+
+// The last picture's place is plain once the others are shown.
+pub live can_hint = not @is_solved and @hints < @board.pictures.size - 1
 pub live can_undo = @history.can_undo()
 pub live can_redo = @history.can_redo()
 
@@ -80,6 +84,12 @@ pub fn undo_move() {
 
 pub fn redo_move() {
   if @history.redo(edit @board) { save() }
+}
+
+pub fn take_hint() {
+  if not @can_hint { return }
+  (key, count) = (@id.key(), max(@hints, 0) + 1)
+  @progress.change(walls => walls.get_or_insert(key, SavedWall {}).hints = count)
 }
 
 fn save() {

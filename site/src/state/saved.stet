@@ -24,7 +24,12 @@ pub fn SavedWall.board(self, puzzle: Puzzle) -> Board {
 pub fn SavedWall.keep(edit self, board: Board, puzzle: Puzzle) {
   @hung = board.hung.map(block => notation.write(block)) else ""
   @floor = board.floor.map(block => notation.write(block))
-  if board.hung is some(block) and puzzle.is_solved_by(block) { @solution = @hung }
+  if board.hung is some(block) and puzzle.is_solved_by(block) {
+    @solution = @hung
+
+    // The next try starts without a spoiler.
+    @hints = 0
+  }
 }
 
 pub fn SavedWall.solved_with(self, puzzle: Puzzle) -> Block? {

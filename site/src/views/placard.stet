@@ -5,6 +5,7 @@ import ../state/hand
 import ../state/travel
 import ./goals { Goal, goals }
 import ./holding { Holding, HoldingButtons }
+import ./sketch { HintButton, Sketch }
 import ./titles
 
 pub view Placard() {
@@ -28,6 +29,7 @@ pub view Placard() {
         <p class="lesson">{lesson}</p>
       }
     </div>
+    if game.hints > 0 { <Sketch/> }
     <footer>
       if hand.is_holding { <HoldingButtons/> } else { <Tools/> }
     </footer>
@@ -56,6 +58,7 @@ view Tools() {
   <button class="ghost" disabled={game.is_untouched} on.click={game.start_over()}>
     "Start over"
   </button>
+  <HintButton/>
 }
 
 view GoalRow(goal: Goal) {

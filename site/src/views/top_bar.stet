@@ -2,9 +2,11 @@ import icons { Icon }
 import ../rules/museum { exhibits }
 import ../state/travel
 import ./catalog { Catalog }
+import ./help { Help }
 
 pub view TopBar() {
   var shows_catalog = false
+  var shows_help = false
 
   <header>
     <h1>"A Wall Without Gaps"</h1>
@@ -13,6 +15,11 @@ pub view TopBar() {
       <span class="wide-only">"All walls"</span>
       <span class="tally">"{travel.solved_count}/{exhibits.size}"</span>
     </button>
+    <button class="ghost" aria-label="How to play" on.click={@shows_help = true}>
+      <Icon name={icons.circle_help}/>
+      <span class="wide-only">"How to play"</span>
+    </button>
   </header>
+  if @shows_help { <Help on.close={@shows_help = false}/> }
   if @shows_catalog { <Catalog on.close={@shows_catalog = false}/> }
 }

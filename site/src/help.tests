@@ -1,0 +1,32 @@
+import test_tabs { css, open_tab, role }
+import ./playing { hang_pair, is_solved, move }
+
+with test_tabs
+
+test "hints sketch the largest pictures first, last through a reload, and go when it's solved" {
+  tab = open_tab("/?wall=5")
+  expect tab.count(css(".sketch")) == 0
+  tab.click("Hint")
+  expect tab.name_of(css(".sketch")) == "A sketch with the Lighthouse in place"
+  tab.press("h")
+  tab.press("h")
+  tab.reload()
+  expect tab.name_of(css(".sketch")) == "A sketch with the Lighthouse and Balloon in place"
+  expect tab.count(css(".sketch image")) == 2 and tab.is_disabled("Hint")
+
+  hang_pair(tab, "Balloon", "Lighthouse")
+  move(tab, "Dunes", "Dock below the Balloon")
+  expect is_solved(tab) and tab.count(css(".sketch")) == 0
+}
+
+test "the help's sums are right" {
+  tab = open_tab("/")
+  tab.click("How to play")
+  expect tab.texts(css(".examples figcaption")) == [
+    "Side by side, 3:2 and 2:2 make 5:2",
+    "Stacked, 6:2 and 6:3 make 6:5",
+    "With a group, 3:4 and 4:4 make 7:4",
+  ]
+  tab.press("escape")
+  expect tab.count(role(:dialog)) == 0
+}

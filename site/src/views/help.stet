@@ -1,0 +1,52 @@
+import widgets/dialog
+import widgets/shortcuts
+import ../rules/layout { lay_out }
+import ../rules/notation { block_of }
+import ../state/commands
+import ./dialog_header { DialogHeader }
+import ./miniature { Miniature }
+
+pub view Help(on.close) {
+  <dialog.Dialog class="help light" aria-label="How to play" on.close={on.close()}>
+    <DialogHeader on.close={on.close()}>"How to play"</DialogHeader>
+    <p>
+      "A picture can grow or shrink, but never changes shape. Dock all of a wall's pictures into "
+      "one block that has exactly the frame's proportions. Any arrangement that does it counts."
+    </p>
+    <div class="examples">
+      <Example written="boat | fox" sum="Side by side, 3:2 and 2:2"/>
+      <Example written="train / whale" sum="Stacked, 6:2 and 6:3"/>
+      <Example written="owl | (whale / dunes)" sum="With a group, 3:4 and 4:4"/>
+    </div>
+    <ul>
+      <li>
+        <b>"Dock. "</b>
+        "Drag a picture to a dot, or click one and then the other. The gold outline shows what it will rest against."
+      </li>
+      <li>
+        <b>"Group. "</b>
+        "Dock pictures on the floor, and they move as one. In the frame, a brass clip carries the two parts that it joins. Click a group to take it apart."
+      </li>
+      <li><b>"Swap. "</b> "Drop a picture on the middle of one that's in the frame."</li>
+      <li>
+        <b>"Mind the gap. "</b>
+        "It shows its own shape. If you can build that from what's left, it will fit."
+      </li>
+    </ul>
+    <details>
+      <summary>"With a keyboard"</summary>
+      <p>"Tab to a picture or a clip. Enter picks it up, and Enter again docks it."</p>
+      <shortcuts.Sheet commands={commands.while_holding + commands.at_any_time}/>
+    </details>
+  </dialog.Dialog>
+}
+
+view Example(written: Str, sum: Str) {
+  block = block_of(written)
+  shape = lay_out(block).shape()
+
+  <figure>
+    <Miniature aria-hidden="true" shape={shape} block={block}/>
+    <figcaption>"{sum} make " <b>{shape.text()}</b></figcaption>
+  </figure>
+}

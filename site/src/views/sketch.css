@@ -1,0 +1,4 @@
+figure { display: flex; align-items: center; gap: 10px; margin: 0 }
+figcaption { flex: 1; margin: 0; color: var(--faint-ink); font: italic 1rem/1.35 var(--font-heading) }
+.sketch { flex: none; width: 162px }
+button { margin-inline-start: auto }
