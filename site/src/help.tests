@@ -30,3 +30,11 @@ test "the help's sums are right" {
   tab.press("escape")
   expect tab.count(role(:dialog)) == 0
 }
+
+test "sound stays off once it's turned off" {
+  tab = open_tab("/")
+  expect tab.attribute("Sound", "aria-pressed") == "true"
+  tab.click("Sound")
+  tab.reload()
+  expect tab.attribute("Sound", "aria-pressed") == "false"
+}

@@ -8,6 +8,7 @@ import ../scene/scene { Scene }
 import ../scene/spots { Spot, aimed_at, next_toward, spots_for }
 import ./game
 import ./screen
+import ./sound
 
 pub var held = List<Picture>()
 pub var aim: Spot? = none
@@ -66,8 +67,11 @@ pub fn aim_toward(side: Side) {
 
 // Puts what's held where it's aimed, or else on the floor.
 pub fn put() {
+  if not @is_holding { return }
   game.carry(@held, @destination)
   let_go()
+  sound.knock()
+  if game.is_solved { sound.chime() }
 }
 
 pub fn put_down() {

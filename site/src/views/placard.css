@@ -51,7 +51,12 @@ ul { display: grid; gap: 11px; margin: 0; padding: 0; list-style: none }
 footer { display: flex; gap: 4px; margin: 0 -8px -10px; padding-top: 8px; border-top: 1px solid #e2d7bd }
 
 @media (width < 860px) {
-  aside { gap: 10px; max-height: none; padding: 14px 16px }
+  aside { gap: 10px; max-height: none; padding: 12px 16px; overflow: visible }
+
+  /* The buttons stay within reach, however little of the placard shows below the stage. */
+  footer { position: sticky; bottom: 0; padding-block: 4px; background: var(--paper) }
+  hgroup, .news:has(h3) { order: -1 }
+  .news { min-height: 0 }
   h2 { font-size: 1.3rem }
   ul { gap: 7px }
 }

@@ -16,3 +16,13 @@ text { text-anchor: middle; dominant-baseline: central }
 
 pattern rect { fill: #dbcfb5 }
 .gap text { font: italic 17px var(--font-heading); fill: #5c4c2e }
+
+.invitation text { font: italic 20px var(--font-heading); fill: #6f5f40 }
+.invitation .large { font-size: 32px; font-style: normal; fill: #4f4230 }
+
+.gleam { pointer-events: none }
+.gleam rect { transform: translateX(140%) skewX(-18deg) }
+@media (prefers-reduced-motion: no-preference) {
+  .gleam rect { animation: gleam 1.2s 0.4s ease-in-out backwards }
+}
+@keyframes gleam { from { transform: translateX(-45%) skewX(-18deg) } }

@@ -59,6 +59,27 @@ pub view Frame(area: Area, shape: Ratio, molding: F64) {
   </g>
 }
 
+pub view Invitation(frame: Area) {
+  scale = min(1.0, frame.width / 400.0)
+
+  <g class="invitation" transform="translate({frame.center().x} {frame.center().y}) scale({scale})">
+    <text class="large" y="-18">"Fill this frame exactly."</text>
+    <text y="22">"Drag a picture up from the floor."</text>
+  </g>
+}
+
+// A band of light that crosses the finished wall once.
+pub view Gleam(frame: Area) {
+  <svg class="gleam" x={frame.x} y={frame.y} width={frame.width} height={frame.height}>
+    <linearGradient id="gleam">
+      <stop offset="0" stop-color="white" stop-opacity="0"/>
+      <stop offset="0.5" stop-color="white" stop-opacity="0.55"/>
+      <stop offset="1" stop-color="white" stop-opacity="0"/>
+    </linearGradient>
+    <rect width="40%" height="100%" fill="url(#gleam)"/>
+  </svg>
+}
+
 // The bare part of the frame, with its own proportions, which are the best clue to what's missing.
 pub view Gap(bare: BareWall) {
   <g class="gap">

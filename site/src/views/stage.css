@@ -8,7 +8,6 @@ svg {
   user-select: none;
 }
 
-.invitation { font: italic 20px var(--font-heading); fill: #6f5f40; text-anchor: middle; dominant-baseline: central }
 
 .group-shape { --tag-paper: var(--glow) }
 

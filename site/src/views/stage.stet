@@ -6,7 +6,7 @@ import ../state/game
 import ../state/hand
 import ../state/screen
 import ./pieces { Carried, Clip, Piece, is_activation }
-import ./room { Floor, Frame, Gap }
+import ./room { Floor, Frame, Gap, Gleam, Invitation }
 import ./tag { Tag }
 import ./targets { Targets }
 
@@ -48,12 +48,9 @@ pub view StageView() {
     <Floor stage={stage}/>
     <Frame area={scene.frame} shape={game.wall.puzzle.frame} molding={stage.molding}/>
     if scene.bare is some(bare) { <Gap bare={bare}/> }
-    if scene.hung is none and not hand.is_holding {
-      <text class="invitation" x={scene.frame.center().x} y={scene.frame.center().y}>
-        "Bring a picture here"
-      </text>
-    }
+    if scene.hung is none and not hand.is_holding { <Invitation frame={scene.frame}/> }
     for sprite in scene.sprites() { <Piece sprite={sprite}/> }
+    if hand.shows_solved { <Gleam frame={scene.frame}/> }
     for placed in scene.floor if placed.sprites.size > 1 key placed.block {
       <Tag
         class="group-shape"

@@ -8,7 +8,7 @@ header {
   color: var(--paper);
 }
 h1 { flex: 1; margin: 0; font-size: 1.45rem; font-weight: 400; white-space: nowrap }
-button { color: inherit }
+button { background: none; color: inherit }
 button:hover { background: #ffffff1c }
 button:focus-visible { outline: 2px solid var(--glow) }
 .tally { color: var(--glow); font-variant-numeric: tabular-nums }
@@ -16,4 +16,5 @@ button:focus-visible { outline: 2px solid var(--glow) }
 @media (width < 860px) {
   header { gap: 0; padding: 4px 4px 4px 12px }
   h1 { font-size: 1.1rem }
+  button { padding-inline: 8px }
 }

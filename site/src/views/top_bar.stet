@@ -1,5 +1,6 @@
 import icons { Icon }
 import ../rules/museum { exhibits }
+import ../state/sound
 import ../state/travel
 import ./catalog { Catalog }
 import ./help { Help }
@@ -18,6 +19,15 @@ pub view TopBar() {
     <button class="ghost" aria-label="How to play" on.click={@shows_help = true}>
       <Icon name={icons.circle_help}/>
       <span class="wide-only">"How to play"</span>
+    </button>
+    <button
+      class="ghost"
+      aria-label="Sound"
+      aria-pressed={sound.is_on}
+      data-tip="Sound"
+      on.click={sound.toggle()}
+    >
+      <Icon name={if sound.is_on { icons.volume_2 } else { icons.volume_x }}/>
     </button>
   </header>
   if @shows_help { <Help on.close={@shows_help = false}/> }
