@@ -14,8 +14,12 @@ main {
 }
 .beside { padding-block: min(6dvh, 46px) 16px }
 
-/* state/screen.stet switches to the narrow stage at the same width. */
-@media (width < 860px) {
+@media (width < 860px), (height < 480px) {
+  main { grid-template-columns: minmax(0, 135dvh) 18rem; padding-inline-end: 10px }
+  .beside { padding-block: 0 10px }
+}
+
+@media (width < 860px) and (orientation: portrait) {
   .museum { height: auto; min-height: 100dvh }
   main { grid-template: auto 1fr / minmax(0, 1fr); padding: 0 }
   #room { height: min(125vw, max(68dvh, 320px)) }

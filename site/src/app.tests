@@ -70,14 +70,17 @@ test "a full frame isn't solved until its demand is met" {
   move(tab, "Peaks", "Dock above the Dunes and Moon")
   move(tab, "Balloon", "Dock right of the Peaks, Dunes and Moon")
   expect met(tab) == ["Hang all 4 pictures", "Fill the 5:3 frame"] and not is_solved(tab)
-  expect tab.is_visible("They share no edge")
+  expect tab.is_visible("They share no edge") and tab.count(css(".demand.met")) == 0
+  expect tab.count(css("#piece-balloon .demand, #piece-dunes .demand")) == 2
   move(tab, "Moon", "Swap with the Dunes")
+  expect tab.count(css(".demand.met")) == 2
   expect is_solved(tab) and met(tab).last() == "Make the Balloon touch the Dunes"
 }
 
-test "the page fits a phone" {
+test "the page fits a phone, either way up" {
+  (width, height) = each((360, 740), (900, 380))
   tab = open_tab("/?wall=24")
-  tab.resize(360, 740)
+  tab.resize(width, height)
   expect tab.attribute(css("#stage"), "viewBox") == "0 0 400 500"
   expect not tab.overflows_horizontally(css("html"))
 }
@@ -93,12 +96,12 @@ test "the placard tells what a move would make, before it's made" {
 }
 
 test "a clip knows its group's shape, and the group can be taken apart" {
-  tab = open_tab("/?wall=3")
-  hang_pair(tab, "Fox", "Moon")
+  tab = open_tab("/?wall=6")
+  hang_pair(tab, "Goldfish", "Moon")
   move(tab, "Lemons", "Dock below the Moon")
-  expect tab.texts(css(".reach-shape")) == ["1:2", "3:2"]
+  expect tab.texts(css(".reach-shape")) == ["1:2", "2:1"]
   move(tab, "Clip for the Moon and Lemons", "Put down")
-  expect on_floor(tab) == 2 and tab.count(css(".group-shape")) == 1
+  expect on_floor(tab) == 3 and tab.count(css(".group-shape")) == 1
   move(tab, "Moon", "Take apart")
-  expect on_floor(tab) == 2 and tab.count(css(".group-shape")) == 0
+  expect on_floor(tab) == 3 and tab.count(css(".group-shape")) == 0
 }

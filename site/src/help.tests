@@ -24,7 +24,7 @@ test "the help's sums are right" {
   tab.click("How to play")
   expect tab.texts(css(".examples figcaption")) == [
     "Side by side, 3:2 and 2:2 make 5:2",
-    "Stacked, 6:2 and 6:3 make 6:5",
+    "Stacked, 4:3 and 4:2 make 4:5",
     "With a group, 3:4 and 4:4 make 7:4",
   ]
   tab.press("escape")

@@ -33,14 +33,15 @@ test "keys put a piece back, put it down, and undo and redo that" {
 }
 
 test "a group is lifted by its clip, and hung again or taken apart" {
-  tab = open_tab("/")
-  hang_pair(tab, "Fox", "Cat")
-  tab.press_in("Clip for the Fox and Cat", "enter")
+  tab = open_tab("/?wall=3")
+  hang_pair(tab, "Fox", "Moon")
+  tab.press_in("Clip for the Fox and Moon", "enter")
+  expect on_floor(tab) == 3
   tab.press("enter")
-  expect is_solved(tab)
-  tab.press_in("Clip for the Fox and Cat", "enter")
+  expect gap(tab) == "gap 6:1"
+  tab.press_in("Clip for the Fox and Moon", "enter")
   tab.press("a")
-  expect on_floor(tab) == 2 and tab.is_disabled("Start over")
+  expect on_floor(tab) == 3 and tab.is_disabled("Start over")
 }
 
 test "Enter that's held down picks a picture up, and does no more" {

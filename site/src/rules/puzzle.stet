@@ -6,6 +6,13 @@ import ./ratio { Ratio }
 
 pub type Demand = largest(Picture) | touching(Picture, Picture)
 
+pub fn Demand.pictures(self) -> List<Picture> {
+  match self {
+    :largest(picture) => [picture]
+    :touching(a, b) => [a, b]
+  }
+}
+
 pub data Puzzle { pictures: Selection, frame: Ratio, demands: List<Demand> }
 
 // The only judge of a wall. It knows no answer, so it accepts any arrangement that keeps the rules.

@@ -1,14 +1,15 @@
 // Which stage suits the window.
 import ../scene/scene { Stage, narrow_stage, wide_stage }
 
-// app.css moves the placard below the stage at the same width.
-const narrow_below = 860
+// The style sheets tighten their layout at the same sizes.
+const roomy_width = 860
+const roomy_height = 480
 
 pub var stage = fitting_stage()
 
 fn fitting_stage() -> Stage {
-  (width, _) = Window.size()
-  if width < narrow_below { narrow_stage } else { wide_stage }
+  (width, height) = Window.size()
+  if width < roomy_width or height < roomy_height { narrow_stage } else { wide_stage }
 }
 
 task follow_window {

@@ -35,9 +35,16 @@ fn shape_goal(puzzle: Puzzle, layout: Layout?) -> Goal {
 }
 
 fn demand_goal(demand: Demand, layout: Layout?) -> Goal {
-  var goal = match demand {
-    :largest(picture) => unhung_goal("Make the {picture.title} the largest", [picture])
-    :touching(a, b) => unhung_goal("Make the {a.title} touch the {b.title}", [a, b])
+  text = match demand {
+    :largest(picture) => "Make the {picture.title} the largest"
+    :touching(a, b) => "Make the {a.title} touch the {b.title}"
+  }
+
+  var goal = Goal {
+    text,
+    detail: "Not in the frame yet",
+    is_met: false,
+    pictures: demand.pictures(),
   }
 
   hung = layout else return goal
@@ -49,10 +56,6 @@ fn demand_goal(demand: Demand, layout: Layout?) -> Goal {
   }
 
   goal
-}
-
-fn unhung_goal(text: Str, pictures: [Picture]) -> Goal {
-  Goal { text, detail: "Not in the frame yet", is_met: false, pictures }
 }
 
 fn rivalry(picture: Picture, layout: Layout) -> Text {

@@ -15,7 +15,7 @@ pub view Help(on.close) {
     </p>
     <div class="examples">
       <Example written="boat | fox" sum="Side by side, 3:2 and 2:2"/>
-      <Example written="train / whale" sum="Stacked, 6:2 and 6:3"/>
+      <Example written="village / whale" sum="Stacked, 4:3 and 4:2"/>
       <Example written="owl | (whale / dunes)" sum="With a group, 3:4 and 4:4"/>
     </div>
     <ul>
@@ -25,12 +25,16 @@ pub view Help(on.close) {
       </li>
       <li>
         <b>"Group. "</b>
-        "Dock pictures on the floor, and they move as one. In the frame, a brass clip carries the two parts that it joins. Click a group to take it apart."
+        "Dock pictures on the floor, and they move as one. In the frame, a brass clip carries the two parts that it joins. Click a group, and a button offers to take it apart."
       </li>
       <li><b>"Swap. "</b> "Drop a picture on the middle of one that's in the frame."</li>
       <li>
         <b>"Mind the gap. "</b>
         "It shows its own shape. If you can build that from what's left, it will fit."
+      </li>
+      <li>
+        <b>"Demands. "</b>
+        "A picture with a crown has to be the largest, by area. Two with linked rings have to share some edge."
       </li>
     </ul>
     <details>

@@ -1,21 +1,18 @@
-// The things on the stage that can be picked up: pictures, and the clips that join them.
-import ../rules/edges { Seam }
+// The pictures on the stage, and how they're picked up.
 import ../rules/pictures { Picture }
 import ../scene/geometry { Point }
-import ../scene/placed { Placed, Sprite }
+import ../scene/placed { Sprite }
 import ../scene/scene { Scene }
-import ../scene/spots { midpoint }
 import ../state/drag
+import ../state/game
 import ../state/hand
 import ./artwork { Artwork }
+import ./badge { Badge }
 import ./box { Box }
 import ./tag { Tag, tag_width }
-import ./wording { names }
 
 pub view Piece(sprite: Sprite) {
   picture = sprite.picture
-  shape = picture.shape().text()
-  corner = Point { x: sprite.area.x, y: sprite.area.bottom() }
 
   <g
     id="piece-{picture.name}"
@@ -32,7 +29,28 @@ pub view Piece(sprite: Sprite) {
   >
     <Artwork class="artwork" picture={picture} area={sprite.area}/>
     <Box class="focus-ring" area={sprite.area.grown(-3.0)}/>
-    <Tag class="shape" text={shape} at={corner.moved(tag_width(shape) / 2.0 + 3.0, -12.0)}/>
+    <Labels sprite={sprite}/>
+  </g>
+}
+
+// They sit in the picture's bottom left corner, and run along its longer side.
+view Labels(sprite: Sprite) {
+  picture = sprite.picture
+  shape = picture.shape().text()
+  tag = Point { x: tag_width(shape) / 2.0 + 3.0, y: -12.0 }
+  badge = if picture.width > picture.height {
+    tag.moved(29.0, -2.0)
+  } else {
+    tag.moved(-3.0, -23.0)
+  }
+
+  <g class="labels" style.transform="translate({sprite.area.x}px, {sprite.area.bottom()}px)">
+    <g class="label-size">
+      <Tag text={shape} at={tag}/>
+      for demand in game.wall.puzzle.demands if demand.pictures().has(picture) key demand {
+        <Badge demand={demand} at={badge}/>
+      }
+    </g>
   </g>
 }
 
@@ -53,7 +71,7 @@ fn choose(picture: Picture, event: PointerEvent) {
   if hand.held.has(picture) { hand.let_go() } else { hand.pick_up(hand.group_of(picture)) }
 }
 
-fn choose_by_key(group: [Picture], key: KeyEvent) {
+pub fn choose_by_key(group: [Picture], key: KeyEvent) {
   if hand.is_holding or not is_activation(key) { return }
   key.prevent_default()
   key.stop_propagation()
@@ -62,34 +80,3 @@ fn choose_by_key(group: [Picture], key: KeyEvent) {
 }
 
 pub fn is_activation(key: KeyEvent) -> Bool { key.key is "Enter" | " " and not key.repeat }
-
-// A clip picks up both of the parts that it joins.
-pub view Clip(seam: Seam, hung: Placed) {
-  group = seam.pictures()
-  shape = hung.shape_of(group)
-  at = midpoint(hung.area_of(seam.before), seam.edge().side, 0.0)
-
-  <g
-    class="clip"
-    role="button"
-    tabindex="0"
-    aria-label="Clip for {names(group)}"
-    on.pointerdown={drag.begin(group, event)}
-    on.click={
-      event.stop_propagation()
-      hand.pick_up(group)
-    }
-    on.keydown={choose_by_key(group, event)}
-  >
-    <Box class="reach" area={hung.area_of(group)}/>
-    <Tag class="reach-shape" text={shape.text()} at={at.moved(0.0, -28.0)}/>
-    <g
-      class="brass"
-      transform="translate({at.x} {at.y}) rotate({if seam.axis == :row { 0 } else { 90 }})"
-    >
-      <circle r="15"/>
-      <rect x="-14" y="-7" width="28" height="14" rx="7"/>
-      <path d="M-7 0h.1M7 0h.1"/>
-    </g>
-  </g>
-}

@@ -2,7 +2,8 @@ aside {
   position: relative;
   display: flex;
   flex-direction: column;
-  gap: 16px;
+  --gap: 16px;
+  gap: var(--gap);
   max-height: 100%;
   padding: 22px;
   overflow-y: auto;
@@ -44,19 +45,24 @@ ul { display: grid; gap: 11px; margin: 0; padding: 0; list-style: none }
 }
 .met .tick { border-color: var(--met); background: var(--met) }
 
-.news { display: grid; align-content: center; gap: 10px; min-height: 92px }
+.news { display: grid; flex: none; align-content: center; gap: 10px; min-height: 92px }
+.news:empty { min-height: 0; margin-top: calc(-1 * var(--gap)) }
 .news p { margin: 0 }
 .lesson { font: italic 1rem/1.4 var(--font-heading); color: #4f4636 }
 
 footer { display: flex; gap: 4px; margin: 0 -8px -10px; padding-top: 8px; border-top: 1px solid #e2d7bd }
 
-@media (width < 860px) {
-  aside { gap: 10px; max-height: none; padding: 12px 16px; overflow: visible }
+@media (width < 860px), (height < 480px) {
+  aside { --gap: 10px; padding: 12px 16px 0 }
 
   /* The buttons stay within reach, however little of the placard shows below the stage. */
-  footer { position: sticky; bottom: 0; padding-block: 4px; background: var(--paper) }
-  hgroup, .news:has(h3) { order: -1 }
+  footer { position: sticky; bottom: 0; margin-bottom: 0; padding-block: 4px; background: var(--paper) }
+  hgroup, .news:has(h3), .goal:has(img) { order: -1 }
   .news { min-height: 0 }
   h2 { font-size: 1.3rem }
   ul { gap: 7px }
+}
+
+@media (width < 860px) and (orientation: portrait) {
+  aside { max-height: none; overflow: visible }
 }

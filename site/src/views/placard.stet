@@ -17,6 +17,7 @@ pub view Placard() {
     <ul>
       for goal in goals(game.wall.puzzle, hand.shown.hung) { <GoalRow goal={goal}/> }
     </ul>
+    if game.hints > 0 { <Sketch/> }
     <div class="news" role="status">
       if hand.is_holding {
         <Holding/>
@@ -29,7 +30,6 @@ pub view Placard() {
         <p class="lesson">{lesson}</p>
       }
     </div>
-    if game.hints > 0 { <Sketch/> }
     <footer>
       if hand.is_holding { <HoldingButtons/> } else { <Tools/> }
     </footer>

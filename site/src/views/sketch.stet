@@ -7,7 +7,7 @@ import ./wording { names }
 pub view Sketch() {
   shown = game.wall.hinted(game.hints)
 
-  <figure>
+  <figure id="sketch">
     <figcaption>"The curator's sketch of one way to hang it"</figcaption>
     <Miniature
       class="sketch"
@@ -20,8 +20,15 @@ pub view Sketch() {
   </figure>
 }
 
+// On a phone the sketch may be below the fold.
+fn take_hint() {
+  game.take_hint()
+  await next_draw()
+  Window.scroll_into_view("sketch")
+}
+
 pub view HintButton() {
-  <button class="ghost" disabled={not game.can_hint} on.click={game.take_hint()}>
+  <button class="ghost" disabled={not game.can_hint} on.click={await take_hint()}>
     <Icon name={icons.lightbulb}/>
     "Hint"
   </button>

@@ -11,6 +11,6 @@ svg {
 
 .group-shape { --tag-paper: var(--glow) }
 
-/* When the wall is done the lamp comes up, and the labels and clips get out of the way. The backing
+/* When the wall is done the lamp comes up, and the labels get out of the way. The backing
    goes dark, since a pale one would glint through the seams where they fall between two pixels. */
 .solved { --lamp: 0.85; --fittings: 0; --backing: #2b2620; --backing-delay: 0.45s }

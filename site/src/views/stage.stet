@@ -5,7 +5,8 @@ import ../state/drag
 import ../state/game
 import ../state/hand
 import ../state/screen
-import ./pieces { Carried, Clip, Piece, is_activation }
+import ./clip { Clip }
+import ./pieces { Carried, Piece, is_activation }
 import ./room { Floor, Frame, Gap, Gleam, Invitation }
 import ./tag { Tag }
 import ./targets { Targets }
@@ -61,7 +62,7 @@ pub view StageView() {
     if drag.carried_at is not none { <Carried scene={scene}/> }
     if hand.is_holding {
       <Targets/>
-    } else if scene.hung is some(hung) {
+    } else if scene.hung is some(hung) and not hand.shows_solved {
       for seam in edges.seams(hung.block) key seam.pictures() { <Clip seam={seam} hung={hung}/> }
     }
   </svg>

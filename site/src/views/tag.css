@@ -1,4 +1,4 @@
-.tag { pointer-events: none; transition: transform var(--glide), opacity 0.5s }
+.tag { pointer-events: none; transition: transform var(--glide) }
 rect { fill: var(--tag-paper, #fffaf0e8) }
 text {
   font: 600 12px var(--font-sans);

@@ -29,8 +29,8 @@ pub table lesson(id: WallId) -> Str? {
   :numbered(2)  => "Pictures stack too. The striped gap shows the shape that's missing."
   :numbered(3)  => "You can dock against one picture or a whole group. The gold outline shows which."
   :numbered(4)  => "Dock pictures on the floor to make a group. In the frame, a brass clip carries one."
-  :numbered(5)  => "Drop a picture on the middle of another, and they swap places."
-  :numbered(13) => "From here on, filling the frame isn't enough. Largest means the most area, with no tie."
-  :numbered(19) => "To touch, two pictures have to share some edge. A corner doesn't count."
+  :numbered(5)  => "Drop a picture on the middle of one that's hung, and they swap places."
+  :numbered(13) => "From here on, filling the frame isn't enough. The picture with the crown has to have the most area, with no tie."
+  :numbered(19) => "The two pictures with linked rings have to share some edge. A corner doesn't count."
   else          => none
 }

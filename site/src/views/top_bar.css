@@ -13,7 +13,7 @@ button:hover { background: #ffffff1c }
 button:focus-visible { outline: 2px solid var(--glow) }
 .tally { color: var(--glow); font-variant-numeric: tabular-nums }
 
-@media (width < 860px) {
+@media (width < 860px), (height < 480px) {
   header { gap: 0; padding: 4px 4px 4px 12px }
   h1 { font-size: 1.1rem }
   button { padding-inline: 8px }

@@ -1,0 +1,4 @@
+.disc { fill: var(--ink); stroke: var(--paper); transition: fill 0.3s }
+.met .disc { fill: var(--met) }
+.crown { fill: var(--glow) }
+.rings { fill: none; stroke: var(--glow); stroke-width: 1.6 }
