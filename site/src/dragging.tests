@@ -67,3 +67,14 @@ test "after a click on a picture, a click near a dot is enough" {
   tab.pointer_up()
   expect gap(tab) == "" and on_floor(tab) == 0
 }
+
+// The Cat stands on the floor at about 478 to 574 across, with a dot at the middle of its top.
+test "a click that's just off a dot on the floor does what the outline promised" {
+  tab = open_tab("/")
+  tab.click("Fox")
+  tab.point_at(css("#stage"), 526.0, 567.0)
+  expect tab.name_of(css(".aimed")) == "Dock above the Cat"
+  tab.pointer_down()
+  tab.pointer_up()
+  expect tab.texts(css(".group-shape")) == ["2:5"]
+}

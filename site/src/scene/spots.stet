@@ -20,7 +20,12 @@ const min_spacing = 11.0
 const frame_reach = 36.0
 
 // How close a click has to be to a dot on the floor.
-const floor_reach = 14.0
+const floor_reach = 11.0
+
+// A click within this distance of a dot is for that dot, whatever is drawn under it.
+pub fn Spot.reach(self) -> F64 {
+  if @is_on_floor { floor_reach } else { min_spacing / 2.0 }
+}
 
 // `scene` has the held pictures on the floor, as one block.
 pub fn spots_for(scene: Scene, held: [Picture]) -> List<Spot> {
@@ -97,7 +102,7 @@ pub fn aimed_at(spots: [Spot], scene: Scene, point: Point, is_dragging: Bool) ->
   in_reach = spots.filter(spot => match (spot.is_on_floor, is_dragging) {
     (false, _) => scene.frame.grown(frame_reach).contains(point)
     (true, true) => spot.target.grown(5.0).contains(point)
-    (true, false) => spot.at.distance(point) <= floor_reach
+    (true, false) => spot.at.distance(point) <= spot.reach()
   })
 
   nearest = try in_reach.min_by(spot => spot.at.distance(point))

@@ -7,15 +7,15 @@
 }
 
 .dot { cursor: pointer; outline: none; animation: appear 0.4s }
-.dot > g { transition: scale 0.12s; scale: var(--dot-scale, 1) }
-.dot circle { fill: #fffaf0; stroke: #3d2a0c; stroke-width: 1.2 }
-.dot path { fill: none; stroke: #3d2a0c; stroke-width: 1.5; stroke-linecap: round; stroke-linejoin: round }
-.swap circle { fill: #2b2620b0; stroke: #fffaf0 }
+.face { pointer-events: none; transition: scale 0.12s; scale: var(--dot-scale, 1) }
+.face circle { fill: #fffaf0; stroke: #3d2a0c; stroke-width: 1.2 }
+.face path { fill: none; stroke: #3d2a0c; stroke-width: 1.5; stroke-linecap: round; stroke-linejoin: round }
+.swap .face circle { fill: #2b2620b0; stroke: #fffaf0 }
 .swap path { stroke: #fffaf0 }
-.minor > g { scale: 0.7 }
-.aimed > g { scale: 1.5 }
-.major > g { scale: 2.6 }
-.aimed circle { fill: var(--glow); stroke: #3d2a0c }
+.minor .face { scale: 0.7 }
+.aimed .face { scale: 1.5 }
+.major .face { scale: 2.6 }
+.aimed .face circle { fill: var(--glow); stroke: #3d2a0c }
 .aimed path { stroke: #3d2a0c }
 
 @keyframes appear { from { opacity: 0 } }

@@ -44,7 +44,8 @@ view Dot(spot: Spot) {
       hand.put()
     }
   >
-    <g>
+    <circle r={spot.reach()} fill="transparent"/>
+    <g class="face">
       <circle r="8"/>
       if spot.destination is :instead_of(_) {
         <path d="M-4-2h8l-2-2M4 2h-8l2 2"/>
