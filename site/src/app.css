@@ -21,7 +21,6 @@ main {
 
 @media (width < 860px) and (orientation: portrait) {
   .museum { height: auto; min-height: 100dvh }
-  main { grid-template: auto 1fr / minmax(0, 1fr); padding: 0 }
-  #room { height: min(125vw, max(68dvh, 320px)) }
+  main { grid-template: min(125vw, max(68dvh, 320px)) 1fr / minmax(0, 1fr); padding: 0 }
   .beside { position: relative; padding: 0 10px 10px; background: var(--boards) }
 }

@@ -14,7 +14,7 @@ view Page() {
     <title>"{titles.title(game.id)} · A Wall Without Gaps"</title>
     <TopBar/>
     <main>
-      <div id="room"><StageView/></div>
+      <StageView/>
       <div class="beside"><Placard/></div>
     </main>
     <tooltips.Tooltips/>

@@ -78,3 +78,21 @@ test "a click that's just off a dot on the floor does what the outline promised"
   tab.pointer_up()
   expect tab.texts(css(".group-shape")) == ["2:5"]
 }
+
+test "a tap that's just off a dot on the floor docks there, and doesn't pick up what's under it" {
+  tab = open_tab("/")
+  tab.tap("Fox")
+  tab.finger_down(css("#stage"), 526.0, 567.0)
+  tab.finger_up()
+  expect tab.texts(css(".group-shape")) == ["2:5"]
+}
+
+test "a drag that outlasts an undo drops nothing" {
+  tab = open_tab("/")
+  move(tab, "Fox", "Hang in the frame")
+  start_dragging(tab, "Cat", 600.0, 280.0)
+  tab.press("ctrl+z")
+  tab.point_at(css("#stage"), 610.0, 280.0)
+  tab.pointer_up()
+  expect on_floor(tab) == 2 and tab.is_enabled("Redo")
+}

@@ -25,8 +25,9 @@ pub type Board {
       == if @pictures.has(picture) { 1 } else { 0 }
   }
 
-pub fn Board.new(pictures: Selection) -> Board {
-  Board { pictures, hung: none, floor: one_by_one(pictures) }
+pub fn Board.new(take pictures: Selection) -> Board {
+  floor = one_by_one(pictures)
+  Board { pictures, hung: none, floor }
 }
 
 fn one_by_one(pictures: [Picture]) -> List<Block> {

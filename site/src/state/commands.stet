@@ -7,7 +7,7 @@ import ./hand
 
 pub type Action = aim(Side) | cancel | put_down | take_apart | undo | redo | hint
 
-pub const while_holding: List<Command<Action>> = [
+const while_holding: List<Command<Action>> = [
   Command { id: :aim(:left), label: "Aim left", keys: "left" },
   Command { id: :aim(:right), label: "Aim right", keys: "right" },
   Command { id: :aim(:top), label: "Aim up", keys: "up" },
@@ -17,16 +17,18 @@ pub const while_holding: List<Command<Action>> = [
   Command { id: :take_apart, label: "Take a group apart", keys: "a" },
 ]
 
-pub const at_any_time: List<Command<Action>> = [
+const at_any_time: List<Command<Action>> = [
   Command { id: :undo, label: "Undo", keys: "mod+z" },
   Command { id: :redo, label: "Redo", keys: "mod+shift+z" },
   Command { id: :hint, label: "Take a hint", keys: "h" },
 ]
 
+pub const all = while_holding + at_any_time
+
 var listener = shortcuts.Listener()
 
 pub fn press(key: KeyEvent) {
-  commands = if hand.is_holding { while_holding + at_any_time } else { at_any_time }
+  commands = if hand.is_holding { all } else { at_any_time }
   chosen = @listener.press(key, commands) else return
   match chosen {
     :aim(side) => hand.aim_toward(side)

@@ -16,6 +16,12 @@ var is_finger = false
 var position: Point? = none
 pub live carried_at = if hand.is_holding { @position } else { none }
 
+// The scene, with what's being dragged under the pointer.
+pub live scene = match (hand.held.first(), @position) {
+  (some(picture), some(point)) => hand.scene.carrying(picture, point)
+  else => hand.scene
+}
+
 live gesture = dragging.drag<List<Picture>>(
   on.lift: lift(value),
   on.follow: follow(),

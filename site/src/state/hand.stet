@@ -49,7 +49,7 @@ pub fn pick_up(group: [Picture]) {
 
 pub fn let_go() { pick_up([]) }
 
-pub fn aim_at(spot: Spot?) { @aim = spot }
+pub fn aim_at(take spot: Spot) { @aim = spot }
 
 pub fn point_at(point: Point, is_dragging: Bool = false) {
   @aim = aimed_at(@spots, @scene, point, is_dragging)

@@ -1,10 +1,10 @@
 import ../rules/edges { Seam }
 import ../scene/placed { Placed }
 import ../scene/spots { midpoint }
+import ../state/activation
 import ../state/drag
 import ../state/hand
 import ./box { Box }
-import ./pieces { choose_by_key }
 import ./tag { Tag }
 import ./wording { names }
 
@@ -27,7 +27,7 @@ pub view Clip(seam: Seam, hung: Placed) {
         event.stop_propagation()
         hand.pick_up(group)
       }
-      on.keydown={choose_by_key(group, event)}
+      on.keydown={activation.pick_up(group, event)}
     >
       <circle r="14"/>
       <rect x="-14" y="-7" width="28" height="14" rx="7"/>

@@ -40,7 +40,7 @@ pub view Help(on.close) {
     <details>
       <summary>"With a keyboard"</summary>
       <p>"Tab to a picture or a clip. Enter picks it up, and Enter again docks it."</p>
-      <shortcuts.Sheet commands={commands.while_holding + commands.at_any_time}/>
+      <shortcuts.Sheet commands={commands.all}/>
     </details>
   </dialog.Dialog>
 }

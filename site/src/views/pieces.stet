@@ -3,6 +3,7 @@ import ../rules/pictures { Picture }
 import ../scene/geometry { Point }
 import ../scene/placed { Sprite }
 import ../scene/scene { Scene }
+import ../state/activation
 import ../state/drag
 import ../state/game
 import ../state/hand
@@ -25,7 +26,7 @@ pub view Piece(sprite: Sprite) {
     aria-pressed={hand.held.has(picture)}
     on.pointerdown={drag.begin(hand.group_of(picture), event)}
     on.click={choose(picture, event)}
-    on.keydown={choose_by_key(hand.group_of(picture), event)}
+    on.keydown={activation.pick_up(hand.group_of(picture), event)}
   >
     <Artwork class="artwork" picture={picture} area={sprite.area}/>
     <Box class="focus-ring" area={sprite.area.grown(-3.0)}/>
@@ -70,13 +71,3 @@ fn choose(picture: Picture, event: PointerEvent) {
   event.stop_propagation()
   if hand.held.has(picture) { hand.let_go() } else { hand.pick_up(hand.group_of(picture)) }
 }
-
-pub fn choose_by_key(group: [Picture], key: KeyEvent) {
-  if hand.is_holding or not is_activation(key) { return }
-  key.prevent_default()
-  key.stop_propagation()
-  hand.pick_up(group)
-  hand.aim_at_gap()
-}
-
-pub fn is_activation(key: KeyEvent) -> Bool { key.key is "Enter" | " " and not key.repeat }

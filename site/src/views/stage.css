@@ -1,3 +1,5 @@
+#room { min-height: 0 }
+
 svg {
   display: block;
   width: 100%;

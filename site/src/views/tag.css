@@ -1,4 +1,4 @@
-.tag { pointer-events: none; transition: transform var(--glide) }
+.tag { pointer-events: none }
 rect { fill: var(--tag-paper, #fffaf0e8) }
 text {
   font: 600 12px var(--font-sans);

@@ -2,6 +2,7 @@
 import ../rules/edits { Side }
 import ../scene/geometry { Area, around }
 import ../scene/spots { Spot, midpoint }
+import ../state/activation
 import ../state/hand
 import ./box { Box }
 import ./wording { describe }
@@ -38,6 +39,7 @@ view Dot(spot: Spot) {
     aria-label={describe(spot.destination)}
     transform="translate({spot.at.x} {spot.at.y})"
     on.focus={hand.aim_at(spot)}
+    on.keydown={activation.put(event)}
     on.click={
       event.stop_propagation()
       hand.aim_at(spot)
