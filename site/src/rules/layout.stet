@@ -114,12 +114,7 @@ proof fn totals_follow(large: [Tile], small: [Tile], growth: Int) {
   claim total_area(large) == total_area(small) * growth
   claim every picture: Picture { showing(large, picture) == showing(small, picture) }
 
-  if large.size > 0 {
-    totals_follow(large[1..], small[1..], growth)
-    prove total_area(large) == area_of(large[0]) + total_area(large[1..])
-    prove total_area(small) == area_of(small[0]) + total_area(small[1..])
-    prove area_of(large[0]) == area_of(small[0]) * growth
-  }
+  if large.size > 0 { totals_follow(large[1..], small[1..], growth) }
 }
 
 pub fn Layout.shape(self) -> Ratio { Ratio(@width, @height) }
