@@ -105,3 +105,35 @@ test "a clip knows its group's shape, and the group can be taken apart" {
   move(tab, "Moon", "Take apart")
   expect on_floor(tab) == 3 and tab.count(css(".group-shape")) == 0
 }
+
+// The Moon covers 460 to 760 across the stage, and 174 down to 474.
+test "the outline is round the target, and the bar is on the side that's aimed at" {
+  (dot, bar) = each(
+    ("Dock below the Moon", "460 469.5 300 9"),
+    ("Dock above the Moon", "460 169.5 300 9"),
+    ("Dock left of the Fox and Moon", "155.5 174 9 300"),
+  )
+  tab = open_tab("/?wall=3")
+  hang_pair(tab, "Fox", "Moon")
+  tab.click("Lemons")
+  tab.focus(dot)
+  drawn = ["x", "y", "width", "height"].filter_map(name => tab.attribute(css(".bar"), name))
+  expect drawn.join(" ") == bar
+  expect tab.attribute(css(".outline"), "width") == if dot.contains("Fox") { "600" } else { "300" }
+}
+
+test "a group on the floor is told by its shape, and isn't previewed in the frame" {
+  tab = open_tab("/?wall=3")
+  tab.click("Lemons")
+  tab.focus("Dock left of the Moon")
+  expect tab.texts(css(".holding")) == ["Dock left of the Moon, to make 2:1"]
+  expect tab.count(css(".preview")) == 0
+}
+
+test "the crown and the rings are on the pictures that the goals name" {
+  tab = open_tab("/?wall=23")
+  expect tab.texts(css(".goal:has(img) b"))
+    == ["Make the Whale the largest", "Make the Dunes touch the Heron"]
+  expect tab.count(css(".demand")) == 3
+  expect tab.count(css("#piece-whale .crown, #piece-dunes .rings, #piece-heron .rings")) == 3
+}
