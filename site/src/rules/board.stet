@@ -62,6 +62,8 @@ fn pictures_in(blocks: [Block]) -> List<Picture> {
 // Takes a group from the frame or the floor to `destination`. If that's no place for it, as when
 // the frame isn't empty, the group ends up on the floor.
 pub fn Board.carry(edit self, group: [Picture], destination: Destination) {
+  claim @pictures == old @pictures
+
   if destination is :instead_of(other) and group is [picture] { return @swap(picture, other) }
   @take_down(group)
   at = @find_on_floor(group) else return
@@ -123,6 +125,8 @@ fn all_swapped(blocks: [Block], a: Picture, b: Picture) -> List<Block> {
 
 // Leaves a group on the floor as single pictures.
 pub fn Board.separate(edit self, group: [Picture]) {
+  claim @pictures == old @pictures
+
   @take_down(group)
   at = @find_on_floor(group) else return
   singles = one_by_one(@floor.remove(at).pictures())

@@ -72,36 +72,36 @@ pub fn gap(block: Ratio, frame: Ratio) -> Gap? {
 }
 
 pub fn is_met(demand: Demand, layout: Layout) -> Bool {
+  // Size is area, and a tie isn't enough.
+  claim if demand is :largest(picture) {
+    result == any own in layout.tiles {
+      own.picture == picture and every other in layout.tiles {
+        other.picture == picture or area_of(other) < area_of(own)
+      }
+    }
+  }
+
+  claim if demand is :touching(a, b) {
+    result == any one in layout.tiles {
+      any other in layout.tiles {
+        one.picture == a and other.picture == b and share_an_edge(one, other)
+      }
+    }
+  }
+
+  tiles = layout.tiles
   match demand {
-    :largest(picture) => is_largest(picture, layout.tiles)
-    :touching(a, b) => are_touching(a, b, layout.tiles)
+    :largest(picture) => tiles.any(own => own.picture == picture and outgrows_the_rest(own, tiles))
+    :touching(a, b) => tiles.any(own => own.picture == a and touches(own, b, tiles))
   }
-}
-
-// Size is area, and a tie isn't enough.
-fn is_largest(picture: Picture, tiles: [Tile]) -> Bool {
-  claim result == any own in tiles {
-    own.picture == picture
-      and every other in tiles { other.picture == picture or area_of(other) < area_of(own) }
-  }
-
-  tiles.any(own => own.picture == picture and outgrows_the_rest(own, tiles))
 }
 
 fn outgrows_the_rest(own: Tile, tiles: [Tile]) -> Bool {
   tiles.all(other => other.picture == own.picture or other.area() < own.area())
 }
 
-fn are_touching(a: Picture, b: Picture, tiles: [Tile]) -> Bool {
-  claim result == any one in tiles {
-    any other in tiles {
-      one.picture == a and other.picture == b and share_an_edge(one, other)
-    }
-  }
-
-  tiles.any(one => tiles.any(other => {
-    one.picture == a and other.picture == b and share_an_edge(one, other)
-  }))
+fn touches(own: Tile, picture: Picture, tiles: [Tile]) -> Bool {
+  tiles.any(other => other.picture == picture and share_an_edge(own, other))
 }
 
 // Meeting at a corner isn't enough.
