@@ -2,7 +2,7 @@
 
 A puzzle about pictures that can grow or shrink, but never change shape. Dock them beside and above
 one another until they make one block with exactly the frame's proportions. There are 24 walls in
-four rooms, a daily wall, and surprise walls without end. Each has its own address to send a friend.
+four rooms, a daily wall, and surprise walls in three sizes. Each has its own address to send a friend.
 
 It's a web page of HTML and SVG, written in Stet. Stet's pages are experimental, and this one has
 been tried only in Chromium.
