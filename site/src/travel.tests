@@ -48,6 +48,20 @@ test "a link to a surprise gives a friend the same wall" {
   expect friend.texts(css(".goal b")) == tab.texts(css(".goal b"))
 }
 
+// wall_id.tests pins these walls as native code makes them, and the page makes them in JavaScript.
+test "a link gives the same wall in a browser, whatever its seed" {
+  (key, goals) = each(
+    ("small-0", "Hang all 4 pictures, Fill the 7:8 frame"),
+    ("2027-01-09", "Hang all 5 pictures, Fill the 11:7 frame, Make the Sailboat touch the Heron"),
+    (
+      "large-9223372036854775807",
+      "Hang all 6 pictures, Fill the 3:4 frame, Make the Balloon the largest, Make the Cat touch the Dunes",
+    ),
+  )
+  tab = open_tab("/?wall={key}")
+  expect tab.texts(css(".goal b")).join(", ") == goals
+}
+
 test "after the last wall comes one that was skipped, or else a surprise" {
   (skipped, next) = each((7, "/?wall=7"), (0, "/?wall=large-"))
   var walls = List<Text>()
