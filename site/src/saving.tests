@@ -51,6 +51,47 @@ test "saved text that breaks the rules counts for nothing" {
   expect tab.address() == "/?wall=1" and on_floor(tab) == 2
 }
 
+test "one wall's damaged save costs no other wall its solution" {
+  damaged = each(`{"hints": "x"}`, `{"floor": 7}`, `{"hints": 1e99}`, "null", "[]", `"whale"`)
+  tab = open_blank_tab()
+  tab.store(:local, "walls", "\{\"1\": \{\"solution\": \"fox | cat\"}, \"2\": {damaged}}")
+  tab.visit("/")
+  expect tab.address() == "/?wall=2" and tab.texts(css(".tally")) == ["1/24"]
+  move(tab, "Whale", "Hang in the frame")
+  tab.reload()
+  expect gap(tab) == "gap 3:1" and tab.texts(css(".tally")) == ["1/24"]
+}
+
+test "damage that comes from another tab leaves this one's wall and solution alone" {
+  tab = open_tab("/")
+  hang_pair(tab, "Fox", "Cat")
+  saved = tab.stored(:local, "walls") else panic("nothing was saved")
+  tab.store(:local, "walls", `{"2": {"hints": "x"}, ` + saved[1..])
+  expect is_solved(tab) and tab.is_enabled("Undo")
+  tab.click("Start over")
+  tab.reload()
+  expect tab.texts(css(".tally")) == ["1/24"]
+}
+
+test "a save that can't be read at all is set aside, and not erased" {
+  damaged = each(`{"1": {"solution": "fox | cat"}, "2": {"hu`, `["fox | cat"]`)
+  tab = open_blank_tab()
+  tab.store(:local, "walls", damaged)
+  tab.visit("/")
+  hang_pair(tab, "Fox", "Cat")
+  tab.reload()
+  expect is_solved(tab) and tab.stored(:local, "walls.unread") == damaged
+}
+
+test "a saved count of hints that's out of range breaks nothing" {
+  (hints, sketched) = each(("-9223372036854775808", 1), ("9223372036854775807", 3))
+  tab = open_blank_tab()
+  tab.store(:local, "walls", "\{\"5\": \{\"hints\": {hints}}}")
+  tab.visit("/?wall=5")
+  tab.press_in("Dunes", "h")
+  expect tab.count(css(".sketch image")) == sketched
+}
+
 test "the game goes on when nothing can be saved" {
   tab = open_tab("/")
   tab.set_storage_full(true)

@@ -16,12 +16,45 @@ pub data SavedWall {
 
 SavedWall is Json
 
+// Every wall's progress, by the wall's key. Gives none only if the text isn't a JSON object, which
+// the slot then sets aside.
+pub fn read_walls(text: Str) -> Map<Text, SavedWall>? {
+  json.decode_saved<Map<Text, SavedWall>>(text) catch _ { return salvage_walls(text) }
+}
+
+// Reads a field at a time, so that a damaged field costs only itself.
+fn salvage_walls(text: Str) -> Map<Text, SavedWall>? {
+  options = json.Options { allow_duplicates: true, keep_deeper_raw: true }
+  document = json.parse_with(text, options) catch _ { return none }
+  var walls = Map<Text, SavedWall>()
+  for entry in try document.root().as_object() { walls[entry.name] = salvage_wall(entry.value) }
+
+  walls
+}
+
+fn salvage_wall(entry: json.Node) -> SavedWall {
+  var floor = List<Text>()
+  for block in entry.at("floor").as_list() else json.no_items {
+    if block.as_text() is some(text) { floor.push(text) }
+  }
+
+  SavedWall {
+    hung: entry.at("hung").as_text() else "",
+    floor,
+    hints: entry.at("hints").as_int() else 0,
+    solution: entry.at("solution").as_text() else "",
+  }
+}
+
 pub fn SavedWall.board(self, puzzle: Puzzle) -> Board {
   floor = @floor.filter_map(text => notation.read(text))
   Board.of(puzzle.pictures, notation.read(@hung), floor) else Board(puzzle.pictures)
 }
 
 pub fn SavedWall.keep(edit self, board: Board, puzzle: Puzzle) {
+  // Only another solution replaces a solution.
+  claim (board.hung is some(block) and puzzle.is_solved_by(block)) or @solution == old @solution
+
   @hung = board.hung.map(block => notation.write(block)) else ""
   @floor = board.floor.map(block => notation.write(block))
   if board.hung is some(block) and puzzle.is_solved_by(block) {

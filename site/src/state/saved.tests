@@ -1,0 +1,61 @@
+import ../rules/museum { exhibits }
+import ../rules/notation { block_of, write }
+import ../rules/samples { sample_board }
+
+// This also fails if a field is added to SavedWall and `salvage_wall` leaves it out.
+test "what's saved reads back" (walls: Map<Text, SavedWall>) {
+  expect read_walls(json.encode(walls)) == walls
+  expect salvage_walls(json.encode(walls)) == walls
+}
+
+const sound_wall = SavedWall { hung: "fox", floor: ["cat"], hints: 1, solution: "cat | fox" }
+
+test "a damaged field costs only itself" (junk: json.Sample) {
+  field = each("hung", "floor", "hints", "solution", "unknown")
+  var entry = json.parse(json.encode(sound_wall)).tree()
+  _ = entry.put(field, junk.tree())
+  text = json.fill(`{"1": ?, "2": ?, "3": ?, "4": ?}`, sound_wall, entry, junk.tree(), sound_wall)
+  walls = read_walls(text) else panic("it's an object")
+  expect walls.get("1") == sound_wall and walls.get("4") == sound_wall
+  damaged = walls.get("2") else panic("the wall was dropped")
+  expect field == "hung" or damaged.hung == sound_wall.hung
+  expect field == "floor" or damaged.floor == sound_wall.floor
+  expect field == "hints" or damaged.hints == sound_wall.hints
+  expect field == "solution" or damaged.solution == sound_wall.solution
+}
+
+test "a repeated name, a huge number, broken text or deep nesting costs no other wall" {
+  junk: Text = each(
+    `{"hints": 1, "hints": 2}`,
+    `{}, "2": {}`,
+    `{"hints": 99999999999999999999}`,
+    `{"hung": "\ud800"}`,
+    "[".repeat(5000) + "]".repeat(5000),
+  )
+  walls = read_walls("\{\"2\": {junk}, \"1\": {json.encode(sound_wall)}}")
+  expect walls?.get("1") == sound_wall
+}
+
+fn written(board: Board) -> (Text?, List<Text>) {
+  (board.hung.map(block => write(block)), board.floor.map(block => write(block)))
+}
+
+test "any board comes back as it was left, and the wall stays solved" (seed: u32) {
+  for exhibit in exhibits {
+    puzzle = exhibit.wall.puzzle
+    solved = Board.of(puzzle.pictures, exhibit.wall.answer, []) else panic("it's the answer")
+    board = sample_board(puzzle.pictures, seed)
+    var saved = SavedWall {}
+    saved.keep(solved, puzzle)
+    saved.keep(board, puzzle)
+    expect written(saved.board(puzzle)) == written(board)
+    expect saved.solved_with(puzzle) is not none
+  }
+}
+
+test "a saved solution that fills the frame but misses a demand doesn't count" {
+  puzzle = exhibits[18].wall.puzzle
+  answer = "balloon | (peaks / (dunes | moon))"
+  expect SavedWall { solution: answer }.solved_with(puzzle) == block_of(answer)
+  expect SavedWall { solution: "balloon | (peaks / (moon | dunes))" }.solved_with(puzzle) is none
+}
