@@ -1,5 +1,20 @@
 // Steps and questions that the page tests share.
-import test_tabs { BrowserTab, css }
+import json
+import test_tabs { BrowserTab, css, open_blank_tab }
+import ./state/saved { SavedWall }
+
+// A desktop, and a phone either way up.
+pub const windows: List<(Int, Int)> = [(1280, 800), (390, 800), (844, 390)]
+
+// Opens a wall as it was left. Nothing glides, so whatever is measured has settled.
+pub fn open_saved(key: Str, saved: SavedWall, window: (Int, Int)) -> BrowserTab {
+  tab = open_blank_tab()
+  tab.resize(window.0, window.1)
+  tab.set_reduced_motion(true)
+  tab.store(:local, "walls", json.object().put(key, saved).finish())
+  tab.visit("/?wall={key}")
+  tab
+}
 
 // Clicks a picture or a clip, and then a dot.
 pub fn move(tab: BrowserTab, piece: Str, dot: Str) {

@@ -11,10 +11,16 @@ pub data Area { x: F64, y: F64, width: F64, height: F64 }
 
 pub fn Area.right(self) -> F64 { @x + @width }
 pub fn Area.bottom(self) -> F64 { @y + @height }
+pub fn Area.shorter_side(self) -> F64 { min(@width, @height) }
 pub fn Area.center(self) -> Point { Point { x: @x + @width / 2.0, y: @y + @height / 2.0 } }
 
 pub fn Area.contains(self, point: Point) -> Bool {
   @x <= point.x <= @right() and @y <= point.y <= @bottom()
+}
+
+// It's zero for a point inside.
+pub fn Area.distance(self, point: Point) -> F64 {
+  point.distance(Point { x: point.x.clamp(@x, @right()), y: point.y.clamp(@y, @bottom()) })
 }
 
 pub fn Area.grown(self, margin: F64) -> Area {

@@ -21,7 +21,7 @@ pub view Help(on.close) {
     <ul>
       <li>
         <b>"Dock. "</b>
-        "Drag a picture to a dot, or click one and then the other. The gold outline shows what it will rest against."
+        "Drag a picture to a dot, or click one and then the other. The gold outline shows what it will rest against. A picture that's too small to pick up gets a tag to carry it by."
       </li>
       <li>
         <b>"Group. "</b>

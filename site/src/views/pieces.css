@@ -6,7 +6,7 @@
     drop-shadow(0 0 12px var(--glow));
 }
 
-.focus-ring { fill: none }
+.focus-ring { fill: none; pointer-events: none }
 .piece:focus-visible .focus-ring { stroke: var(--glow); stroke-width: 5 }
 
 .labels {
@@ -14,8 +14,9 @@
   pointer-events: none;
   transition: transform var(--glide), opacity 0.5s;
 }
+.label-size { scale: min(1, var(--fit)) }
 @media (width < 860px), (height < 480px) {
-  .label-size { scale: 0.8 }
+  .label-size { scale: min(0.8, var(--fit)) }
 }
 
 .carried { opacity: 0 }

@@ -29,10 +29,13 @@ pub view Piece(sprite: Sprite) {
     on.keydown={activation.pick_up(hand.group_of(picture), event)}
   >
     <Artwork class="artwork" picture={picture} area={sprite.area}/>
-    <Box class="focus-ring" area={sprite.area.grown(-3.0)}/>
+    <Box class="focus-ring" area={sprite.area.grown(-min(3.0, sprite.area.shorter_side() / 4.0))}/>
     <Labels sprite={sprite}/>
   </g>
 }
+
+// On a picture that's narrower or lower than this, the labels shrink so as not to hide it.
+const labels_room = 35.0
 
 // They sit in the picture's bottom left corner, and run along its longer side.
 view Labels(sprite: Sprite) {
@@ -46,7 +49,7 @@ view Labels(sprite: Sprite) {
   }
 
   <g class="labels" style.transform="translate({sprite.area.x}px, {sprite.area.bottom()}px)">
-    <g class="label-size">
+    <g class="label-size" style.--fit={sprite.area.shorter_side() / labels_room}>
       <Tag text={shape} at={tag}/>
       for demand in game.wall.puzzle.demands if demand.pictures().has(picture) key demand {
         <Badge demand={demand} at={badge}/>

@@ -95,7 +95,7 @@ pub view Gap(bare: BareWall) {
       </pattern>
     </defs>
     <Box area={bare.area} fill="url(#hatch)"/>
-    if min(bare.area.width, bare.area.height) > 16.0 {
+    if bare.area.shorter_side() > 16.0 {
       <text transform={label_position(bare.area)}>"gap {bare.shape.text()}"</text>
     }
   </g>

@@ -1,5 +1,5 @@
 // The room, with the frame on its wall and the pictures that are still on its floor.
-import ../rules/edges
+import ../scene/handles { handles_for }
 import ../scene/scene { Scene }
 import ../scene/spots { midpoint }
 import ../state/activation
@@ -7,7 +7,7 @@ import ../state/drag
 import ../state/game
 import ../state/hand
 import ../state/screen
-import ./clip { Clip }
+import ./handle { HandleView }
 import ./pieces { Carried, Piece }
 import ./room { Floor, Frame, Gap, Gleam, Invitation }
 import ./tag { Tag }
@@ -61,6 +61,6 @@ view Foreground(scene: Scene) {
   } else if hand.shows_solved {
     <Gleam frame={scene.frame}/>
   } else if scene.hung is some(hung) {
-    for seam in edges.seams(hung.block) key seam.pictures() { <Clip seam={seam} hung={hung}/> }
+    for handle in handles_for(scene) { <HandleView handle={handle} hung={hung}/> }
   }
 }

@@ -1,16 +1,18 @@
-/* A clip waits for the pictures to settle before it shows. */
-.seam { animation: fasten 0.2s 0.3s backwards }
+/* A handle waits for the pictures to settle before it shows. */
+.fitting { animation: fasten 0.2s 0.3s backwards }
 @keyframes fasten { from { opacity: 0 } }
 
-.clip { cursor: grab; outline: none }
-.clip circle { fill: transparent }
+.handle { cursor: grab; outline: none }
+.handle circle { fill: transparent }
 .clip rect { fill: #e5c271; stroke: #6b4815; filter: drop-shadow(0 1px 1.5px #0008) }
 .clip path { stroke: #6b4815; stroke-width: 4; stroke-linecap: round }
+
+.cord { stroke: #6b4815; stroke-width: 1.2; pointer-events: none }
 
 .reach { fill: none; stroke: var(--glow); stroke-width: 4; pointer-events: none }
 .reach-shape { --tag-paper: var(--glow) }
 .reach, .reach-shape { opacity: var(--reach, 0) }
-.seam:has(:focus-visible) { --reach: 1 }
+.fitting:has(:focus-visible) { --reach: 1 }
 @media (hover: hover) {
-  .seam:hover { --reach: 1 }
+  .fitting:hover { --reach: 1 }
 }

@@ -1,0 +1,64 @@
+// What a finger really hits on a crowded wall. The tests in scene/ try many more walls, but without
+// a browser.
+import test_tabs { BrowserTab, css }
+import ./playing { open_saved, windows }
+import ./rules/edges
+import ./rules/notation { block_of }
+import ./state/saved { SavedWall }
+import ./views/wording { names }
+
+with test_tabs
+
+const crowded: List<(Text, Text)> = [
+  ("20", "(heron / boat) | fish | train | whale"),
+  ("24", "dunes | (lighthouse / (whale | (cat / (peaks | (fox / lemons)))))"),
+]
+
+fn held(tab: BrowserTab) -> Int { tab.count(css(`.piece[aria-pressed="true"]`)) }
+
+test "a tap on the Sailboat's middle picks it up, though there's a seam on two sides of it" {
+  (key, hung) = crowded[0]
+  tab = open_saved(key, SavedWall { hung }, (390, 800))
+  tab.tap(css("#piece-boat image"))
+  expect tab.attribute("Sailboat", "aria-pressed") == "true" and held(tab) == 1
+}
+
+// A picture can be just two pixels wide, and the browser then gives a touch on it to a neighbor.
+test "a tap picks up any picture, by its middle or its tag, and any clip's group" {
+  set_time_limit(2m)
+  (key, hung) = crowded[each(0..crowded.size)]
+  tab = open_saved(key, SavedWall { hung }, windows[each(0..windows.size)])
+  for picture in block_of(hung).pictures() {
+    tag = css(`[aria-label="Tag for the ` + picture.title + `"]`)
+    tab.tap(if tab.count(tag) == 1 { tag } else { css("#piece-{picture.name} image") })
+    expect tab.attribute(picture.title, "aria-pressed") == "true" and held(tab) == 1
+    tab.press("escape")
+  }
+
+  for seam in edges.seams(block_of(hung)) {
+    group = seam.pictures()
+    tab.tap("Clip for {names(group)}")
+    expect group.all(picture => tab.attribute(picture.title, "aria-pressed") == "true")
+    expect held(tab) == group.size
+    tab.press("escape")
+  }
+}
+
+test "a picture's label stays on it, and hides under half of it" {
+  (key, hung) = crowded[each(0..crowded.size)]
+  tab = open_saved(key, SavedWall { hung }, windows[each(0..windows.size)])
+  for picture in block_of(hung).pictures() {
+    image = tab.bounding_box(css("#piece-{picture.name} image"))
+    label = tab.bounding_box(css("#piece-{picture.name} .tag rect"))
+    expect image.x <= label.x and label.x + label.width <= image.x + image.width
+    expect image.y <= label.y and label.y + label.height <= image.y + image.height
+    expect 2.0 * label.width * label.height < image.width * image.height
+  }
+}
+
+test "only a handle that had to move aside has a cord" {
+  (key, hung) = crowded[0]
+  tab = open_saved(key, SavedWall { hung }, (390, 800))
+  expect tab.count(css(".clip")) == 4 and tab.texts(css(".handle .tag")) == ["3:2"]
+  expect tab.count(css(".cord")) == 3
+}
