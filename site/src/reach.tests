@@ -62,3 +62,15 @@ test "only a handle that had to move aside has a cord" {
   expect tab.count(css(".clip")) == 4 and tab.texts(css(".handle .tag")) == ["3:2"]
   expect tab.count(css(".cord")) == 3
 }
+
+test "a tap on either dot of a thin group on a phone's floor docks on that side" {
+  (side, made) = each(
+    ("left", "whale | (lighthouse / cat / fox)"),
+    ("right", "(lighthouse / cat / fox) | whale"),
+  )
+  floor: List<Text> = ["lighthouse / cat / fox", "whale", "dunes", "peaks", "lemons"]
+  tab = open_saved("24", SavedWall { floor }, (390, 800))
+  tab.tap("Whale")
+  tab.tap("Dock {side} of the Lighthouse, Cat and Fox")
+  expect (tab.stored(:local, "walls") else "").contains(made)
+}

@@ -2,6 +2,7 @@
 import random
 import ./block { Block }
 import ./board { Board }
+import ./edges
 import ./pictures { Picture, Selection }
 import ./surprise { dock_at_random }
 
@@ -28,4 +29,16 @@ pub fn sample_board(pictures: Selection, seed: u32) -> Board {
   }
 
   Board.of(pictures, hung, floor) else panic("each picture is used once")
+}
+
+// All that a player can pick up: a hung picture, the two parts that a clip joins, or a block on the
+// floor.
+pub fn liftable(board: Board) -> List<List<Picture>> {
+  var groups = board.floor.map(block => block.pictures())
+  if board.hung is some(hung) {
+    for picture in hung.pictures() { groups.push([picture]) }
+    for seam in edges.seams(hung) { groups.push(seam.pictures()) }
+  }
+
+  groups
 }

@@ -3,6 +3,7 @@
 import ../rules/block { Axis }
 import ../rules/edges
 import ../rules/pictures { Picture }
+import ./crowding { Sliding, nearest_free }
 import ./geometry { Area, Point, around }
 import ./scene { Scene }
 import ./spots { midpoint }
@@ -15,22 +16,6 @@ const fingertip = 24.0
 
 // A picture that's narrower or lower than this gets a tag.
 const smallest_untagged = 12.0
-
-// A handle that has to move does so by steps of this length.
-const step = 6.0
-
-// The moves that it tries, as steps along its seam and across it. A clip that's still on its seam
-// is easier to understand, so a step across counts for more.
-const moves = moves_within(16)
-
-fn moves_within(steps: Int) -> List<(Int, Int)> {
-  var found = List<(Int, Int)>()
-  for along in -steps..=steps {
-    for across in -steps..=steps { found.push((along, across)) }
-  }
-
-  found.sorted_by(((along, across)) => along * along + 4 * across * across)
-}
 
 pub type HandleKind = clip(Axis) | tag(Picture)
 
@@ -53,7 +38,13 @@ pub fn handles_for(scene: Scene) -> List<Handle> {
 
   middles = hung.sprites.map(sprite => middle_of(sprite.area))
   for index in 0..handles.size {
-    handles[index].at = nearest_free(handles[index], point => {
+    sliding = Sliding {
+      is_upright: handles[index].kind != :clip(:column),
+      step: 6.0,
+      across_cost: 2,
+    }
+
+    handles[index].at = nearest_free(handles[index].anchor, sliding, point => {
       scene.frame.grown(handle_reach).contains(point)
         and middles.all(middle => middle.distance(point) > handle_reach)
         and handles[..index].all(other => other.at.distance(point) > 2.0 * handle_reach)
@@ -65,15 +56,4 @@ pub fn handles_for(scene: Scene) -> List<Handle> {
 
 fn middle_of(picture: Area) -> Area {
   around(picture.center(), min(picture.width, fingertip), min(picture.height, fingertip))
-}
-
-// If there's no room anywhere near, a handle that's in the way is better than none.
-fn nearest_free(handle: Handle, is_free: fn(Point) -> Bool) -> Point {
-  for (along, across) in moves {
-    (x, y) = if handle.kind is :clip(:column) { (along, across) } else { (across, along) }
-    point = handle.anchor.moved(F64(x) * step, F64(y) * step)
-    if is_free(point) { return point }
-  }
-
-  handle.anchor
 }

@@ -3,12 +3,20 @@ import ../rules/board { Destination }
 import ../rules/edges { Edge }
 import ../rules/edits { Side }
 import ../rules/pictures { Picture }
+import ./crowding { Sliding, nearest_free }
 import ./geometry { Area, Point }
 import ./placed { Placed }
 import ./scene { Scene }
 
-// `target` is what the piece would be docked against, or would replace.
-pub data Spot { destination: Destination, at: Point, target: Area, is_on_floor: Bool = false }
+pub data Spot {
+  destination: Destination,
+  at: Point,
+  // What the piece would be docked against, or would replace.
+  target: Area,
+  is_on_floor: Bool = false,
+  // A click within this distance of the dot is for the dot, whatever is drawn under it.
+  reach: F64 = min_spacing / 2.0,
+}
 
 // How far a dot sits from its edge, so that it's plain which side of the edge it belongs to.
 const offset = 12.0
@@ -19,27 +27,26 @@ const min_spacing = 11.0
 // How far outside the frame a piece is still meant for it.
 const frame_reach = 36.0
 
+// How far outside the frame a dot may slide, and still be in that reach and on a phone's screen.
+const max_overhang = 22.0
+
 // How close a click has to be to a dot on the floor.
 const floor_reach = 11.0
-
-// A click within this distance of a dot is for that dot, whatever is drawn under it.
-pub fn Spot.reach(self) -> F64 {
-  if @is_on_floor { floor_reach } else { min_spacing / 2.0 }
-}
 
 // `scene` has the held pictures on the floor, as one block.
 pub fn spots_for(scene: Scene, held: [Picture]) -> List<Spot> {
   var spots = List<Spot>()
   if scene.hung is some(hung) {
-    if held.size == 1 { spots.append(swaps(hung)) }
-    for edge in edges.all_edges(hung.block) { spots.push(clear_of(spots, spot_on(hung, edge))) }
+    var wanted = if held.size == 1 { swaps(hung) } else { List<Spot>() }
+    wanted.append(edges.all_edges(hung.block).map(edge => spot_on(hung, edge)))
+    for spot in wanted { spots.push(clear_of(spots, spot, scene.frame)) }
   } else {
     spots.push(Spot { destination: :empty_frame, at: scene.frame.center(), target: scene.frame })
   }
 
   for placed in scene.floor {
     if placed.block.pictures().any(picture => held.has(picture)) { continue }
-    spots.append(edges.outside_edges(placed.block).map(edge => floor_spot(placed, edge)))
+    spots.append(floor_spots(placed))
   }
 
   spots
@@ -70,9 +77,18 @@ fn spot_on(placed: Placed, edge: Edge) -> Spot {
   }
 }
 
-fn floor_spot(placed: Placed, edge: Edge) -> Spot {
-  at = midpoint(placed.area, edge.side, 2.0)
-  Spot { destination: :beside(edge.side, edge.group), at, target: placed.area, is_on_floor: true }
+// On a thin block the dots move outward and reach less far, so that none takes another's clicks.
+fn floor_spots(placed: Placed) -> List<Spot> {
+  inset = min(2.0, (placed.area.shorter_side() - min_spacing) / 2.0)
+  inner = placed.area.grown(-inset)
+  closest = min(inner.shorter_side(), inner.width.hypot(inner.height) / 2.0)
+  edges.outside_edges(placed.block).map(edge => Spot {
+    destination: :beside(edge.side, edge.group),
+    at: midpoint(inner, edge.side, 0.0),
+    target: placed.area,
+    is_on_floor: true,
+    reach: min(floor_reach, closest / 2.0),
+  })
 }
 
 pub fn midpoint(area: Area, side: Side, inset: F64) -> Point {
@@ -85,14 +101,14 @@ pub fn midpoint(area: Area, side: Side, inset: F64) -> Point {
   }
 }
 
-fn clear_of(others: [Spot], spot: Spot) -> Spot {
+fn clear_of(others: [Spot], spot: Spot, frame: Area) -> Spot {
   is_upright = spot.destination is :beside(:left | :right, _)
-  var slide = 0.0
-  loop {
-    at = if is_upright { spot.at.moved(0.0, slide) } else { spot.at.moved(slide, 0.0) }
-    if others.all(other => other.at.distance(at) >= min_spacing) { return Spot { ..spot, at } }
-    slide = if slide > 0.0 { -slide } else { 3.0 - slide }
-  }
+  at = nearest_free(spot.at, Sliding { is_upright, step: 3.0, across_cost: 4 }, point => {
+    frame.grown(max_overhang).contains(point)
+      and others.all(other => other.at.distance(point) >= min_spacing)
+  })
+
+  Spot { ..spot, at }
 }
 
 // The nearest dot, anywhere in or near the frame, except that all of the gap means the dot in it. A
@@ -102,7 +118,7 @@ pub fn aimed_at(spots: [Spot], scene: Scene, point: Point, is_dragging: Bool) ->
   in_reach = spots.filter(spot => match (spot.is_on_floor, is_dragging) {
     (false, _) => scene.frame.grown(frame_reach).contains(point)
     (true, true) => spot.target.grown(5.0).contains(point)
-    (true, false) => spot.at.distance(point) <= spot.reach()
+    (true, false) => spot.at.distance(point) <= spot.reach
   })
 
   nearest = try in_reach.min_by(spot => spot.at.distance(point))

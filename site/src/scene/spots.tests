@@ -1,8 +1,11 @@
+import ../rules/block { Block }
 import ../rules/board { Board }
 import ../rules/museum { exhibits }
 import ../rules/notation { block_of }
+import ../rules/pictures { Selection }
 import ../rules/ratio { Ratio }
-import ./scene { narrow_stage, wide_stage }
+import ../rules/samples { liftable, sample_board }
+import ./scene { Stage, narrow_stage, wide_stage }
 
 // The fox covers 60 to 460 across, and the moon 460 to 860. Both run from 74 down to 474.
 fn aim(x: F64, y: F64, is_dragging: Bool = true) -> Destination? {
@@ -48,4 +51,52 @@ test "every dot in the frame can be hit, even on a phone" {
       }
     }
   }
+}
+
+fn expect_dots_in_reach(stage: Stage, frame: Ratio, board: Board, held: [Picture]) {
+  var lifted = copy board
+  lifted.carry(held, :floor)
+  scene = Scene(stage, frame, lifted)
+  spots = spots_for(scene, held)
+  whole = Area { x: 0.0, y: 0.0, width: stage.width, height: stage.height }
+  for spot in spots {
+    expect whole.contains(spot.at)
+    for (dx, dy) in [(0.0, 0.0), (3.0, 3.0), (-3.0, -3.0), (3.0, -3.0), (-3.0, 3.0)] {
+      point = spot.at.moved(dx, dy)
+      expect aimed_at(spots, scene, point, true) == spot
+      expect aimed_at(spots, scene, point, false) == spot
+
+      // The browser gives a click to the last dot that's drawn there.
+      expect spots.last_where(other => other.at.distance(point) <= other.reach) == spot
+    }
+  }
+}
+
+type WallIndex = Int where 0 <= it < 24
+
+test "every dot can be hit, on any board and with anything in hand" (index: WallIndex, seed: u32) {
+  stage = each(wide_stage, narrow_stage)
+  puzzle = exhibits[index].wall.puzzle
+  board = sample_board(puzzle.pictures, seed)
+  for held in liftable(board) { expect_dots_in_reach(stage, puzzle.frame, board, held) }
+}
+
+test "dots that are crowded off their edge, or onto each other, stay in reach" {
+  (wall, stage, hung) = each(
+    (12, wide_stage, "whale | ((train | boat | moon) / lighthouse / peaks)"),
+    (24, narrow_stage, "((lemons / peaks / cat / fox) | whale) / (lighthouse | dunes)"),
+  )
+  puzzle = exhibits[wall - 1].wall.puzzle
+  board = Board.of(puzzle.pictures, block_of(hung), []) else panic("the test's board is wrong")
+  for held in liftable(board) { expect_dots_in_reach(stage, puzzle.frame, board, held) }
+}
+
+// Five blocks take two rows of a phone's floor, where a group can be thinner than a dot's reach.
+test "every dot of a thin group on a crowded floor can be hit" {
+  stage = each(wide_stage, narrow_stage)
+  group = block_of(each("lighthouse / heron / cat", "train | whale | dunes", "heron / (cat | owl)"))
+  floor = [group] + [Picture.fox, :moon, :boat, :pear].map(picture => Block.single(picture))
+  pictures = Selection.of(floor.flat_map(block => block.pictures())) else panic("one is repeated")
+  board = Board.of(pictures, none, floor) else panic("the test's board is wrong")
+  for held in liftable(board) { expect_dots_in_reach(stage, Ratio(2, 1), board, held) }
 }

@@ -46,7 +46,7 @@ view Dot(spot: Spot) {
       hand.put()
     }
   >
-    <circle r={spot.reach()} fill="transparent"/>
+    <circle r={spot.reach} fill="transparent"/>
     <g class="face">
       <circle r="8"/>
       if spot.destination is :instead_of(_) {
