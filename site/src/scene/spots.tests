@@ -1,7 +1,8 @@
 import ../rules/block { Block }
 import ../rules/board { Board }
+import ../rules/edits
 import ../rules/museum { exhibits }
-import ../rules/notation { block_of }
+import ../rules/notation { block_of, write }
 import ../rules/pictures { Selection }
 import ../rules/ratio { Ratio }
 import ../rules/samples { liftable, sample_board }
@@ -99,4 +100,58 @@ test "every dot of a thin group on a crowded floor can be hit" {
   pictures = Selection.of(floor.flat_map(block => block.pictures())) else panic("one is repeated")
   board = Board.of(pictures, none, floor) else panic("the test's board is wrong")
   for held in liftable(board) { expect_dots_in_reach(stage, Ratio(2, 1), board, held) }
+}
+
+fn side_of(area: Area, side: Side) -> (Point, Point) {
+  (near, far) = (Point { x: area.x, y: area.y }, Point { x: area.right(), y: area.bottom() })
+  match side {
+    :left => (near, Point { ..far, x: near.x })
+    :right => (Point { ..near, x: far.x }, far)
+    :top => (near, Point { ..far, y: near.y })
+    :bottom => (Point { ..near, y: far.y }, far)
+  }
+}
+
+table opposite(side: Side) -> Side {
+  :left   => :right
+  :right  => :left
+  :top    => :bottom
+  :bottom => :top
+}
+
+fn is_rectangle(placed: Placed, group: [Picture]) -> Bool {
+  inside = placed.area_of(group).grown(-1e-6)
+  placed.sprites.all(
+    sprite => group.has(sprite.picture) or not inside.contains(sprite.area.center())
+  )
+}
+
+fn written(block: Block?) -> Text { block.map(found => write(found)) else "" }
+
+test "each dot puts a picture or a group along the whole of the side that it marks" (
+  index: WallIndex,
+  seed: u32,
+) {
+  puzzle = exhibits[index].wall.puzzle
+  board = sample_board(puzzle.pictures, seed)
+  for held in liftable(board) {
+    var lifted = copy board
+    lifted.carry(held, :floor)
+    for spot in spots_for(Scene(wide_stage, puzzle.frame, lifted), held) {
+      :beside(side, target) = spot.destination else continue
+      var moved = copy board
+      moved.carry(held, spot.destination)
+      scene = Scene(wide_stage, puzzle.frame, moved)
+      placed = (if spot.is_on_floor { scene.on_floor(held[0]) } else { scene.hung })
+        else panic("it's lost")
+      expect is_rectangle(placed, held) and is_rectangle(placed, target)
+      marked = side_of(placed.area_of(target), side)
+      docked = side_of(placed.area_of(held), opposite(side))
+      expect marked.0.distance(docked.0) < 1e-6 and marked.1.distance(docked.1) < 1e-6
+
+      // Neither the piece nor the block that it joined has been rearranged.
+      expect written(edits.only(placed.block, held)) == written(lifted.block_with(held))
+      expect written(edits.without(placed.block, held)) == written(lifted.block_with(target))
+    }
+  }
 }
