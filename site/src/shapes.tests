@@ -1,0 +1,116 @@
+// No picture is ever stretched or cropped. These tests measure what the browser draws, in pixels.
+import test_tabs { BoundingBox, BrowserTab, css }
+import ./playing { gap, open_saved, windows }
+import ./rules/museum { exhibits }
+import ./rules/notation
+import ./rules/pictures { Picture }
+import ./state/saved { SavedWall }
+
+with test_tabs
+
+const tolerance = 0.1
+
+fn has_shape(box: BoundingBox, width: Int, height: Int) -> Bool {
+  unit = (box.width + box.height) / F64(width + height)
+  box.height > 1.0 and (box.width - F64(width) * unit).abs() < tolerance
+}
+
+fn is_inside(box: BoundingBox, outer: BoundingBox) -> Bool {
+  outer.x - tolerance < box.x
+    and outer.y - tolerance < box.y
+    and box.x + box.width < outer.x + outer.width + tolerance
+    and box.y + box.height < outer.y + outer.height + tolerance
+}
+
+fn shrunk(box: BoundingBox) -> BoundingBox {
+  BoundingBox { ..box, width: box.width - tolerance, height: box.height - tolerance }
+}
+
+// Checks the shape of every picture that's drawn in `place`, and gives their boxes.
+fn measure(tab: BrowserTab, place: Str) -> List<BoundingBox> {
+  var boxes = List<BoundingBox>()
+  for picture in Picture.all {
+    file = "\"./pictures/{picture.name}.svg\""
+    drawn = css("{place} :is(image[href={file}], img[src={file}])")
+    if tab.count(drawn) == 0 { continue }
+    for box in tab.bounding_boxes(drawn) {
+      expect has_shape(box, picture.width, picture.height)
+      boxes.push(box)
+    }
+  }
+
+  boxes
+}
+
+// There are `count` pictures in `place`. Each has its shape, is inside `outer` and is uncovered.
+fn expect_whole(tab: BrowserTab, place: Str, count: Int, outer: BoundingBox) {
+  boxes = measure(tab, place)
+  expect boxes.size == count
+  for index, box in boxes {
+    expect is_inside(box, outer)
+    expect boxes[..index].all(other => not shrunk(other).overlaps(shrunk(box)))
+  }
+}
+
+fn window_box(window: (Int, Int)) -> BoundingBox {
+  BoundingBox { x: 0.0, y: 0.0, width: F64(window.0), height: F64(window.1) }
+}
+
+fn area(box: BoundingBox) -> F64 { box.width * box.height }
+
+test "an unfinished block, its gap and the groups on the floor all have their shapes" {
+  // The frame is 2:1. These blocks are 1:3 + 1:1 = 4:3, and 2:1 + 2:1 + 1:2 = 9:2.
+  (hung, floor, gap_shape): (Text, List<Text>, (Int, Int)) = each(
+    ("(lighthouse / fox) | lemons", ["whale | dunes", "cat / peaks"], (2, 3)),
+    ("whale | dunes | (fox / lemons)", ["lighthouse / (cat | peaks)"], (18, 5)),
+  )
+  window = windows[each(0..windows.size)]
+  tab = open_saved("24", SavedWall { hung, floor }, window)
+  expect_whole(tab, ".piece", 7, window_box(window))
+
+  // The pictures and the gap are in the frame, and cover all of it.
+  frame = tab.bounding_box(css("#stage .backing"))
+  bare = tab.bounding_box(css(".gap > rect"))
+  boxes = measure(tab, ".piece:not(.on-floor)")
+  expect has_shape(frame, 2, 1) and has_shape(bare, gap_shape.0, gap_shape.1)
+  expect gap(tab) == "gap {gap_shape.0}:{gap_shape.1}" and is_inside(bare, frame)
+  expect boxes.all(box => is_inside(box, frame) and not shrunk(box).overlaps(shrunk(bare)))
+  expect ((boxes.map(area).sum() + area(bare)) / area(frame) - 1.0).abs() < 0.001
+}
+
+test "a full floor and a finished wall keep their shapes as the window changes" {
+  hung: Text = each("", notation.write(exhibits[23].wall.answer))
+  tab = open_saved("24", SavedWall { hung }, windows[0])
+  for window in windows + [(320, 568), (859, 1100), (860, 480), (2560, 700)] {
+    tab.resize(window.0, window.1)
+    expect_whole(tab, ".piece", 7, window_box(window))
+    if hung != "" {
+      expect_whole(tab, ".piece", 7, tab.bounding_box(css("#stage .backing")))
+    }
+  }
+}
+
+test "a group keeps its shape while it's dragged, and so does the preview of its move" {
+  window = windows[each(0..windows.size)]
+  floor: List<Text> = ["fish / (train | heron)"]
+  tab = open_saved("20", SavedWall { hung: "boat | whale", floor }, window)
+  tab.hover("Goldfish")
+  tab.pointer_down()
+  tab.point_at(css("#stage"), 300.0, 150.0)
+  expect_whole(tab, ".copy", 3, window_box(window))
+  expect_whole(tab, ".preview", 5, tab.bounding_box(css(".preview .backing")))
+  tab.pointer_up()
+  expect_whole(tab, ".piece", 5, tab.bounding_box(css("#stage .backing")))
+}
+
+test "the small pictures on the placard and in the dialogs have their shapes" {
+  solution = notation.write(exhibits[19].wall.answer)
+  tab = open_saved("20", SavedWall { solution, hints: 4 }, windows[each(0..windows.size)])
+  expect_whole(tab, ".goal", 2, tab.bounding_box(css(".goal:has(img)")))
+  expect_whole(tab, ".sketch", 4, tab.bounding_box(css(".sketch .backing")))
+  tab.click("All walls")
+  expect_whole(tab, ".entry", 5, tab.bounding_box(css(".entry[aria-current] .backing")))
+  tab.press("escape")
+  tab.click("How to play")
+  expect_whole(tab, ".examples", 7, tab.bounding_box(css(".examples")))
+}
