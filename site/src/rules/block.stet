@@ -17,6 +17,15 @@ pub spec fn copies(block: Block, picture: Picture) -> Int {
   }
 }
 
+pub spec fn picture_count(block: Block) -> Int {
+  claim result > 0
+
+  match block {
+    :single(_) => 1
+    :pair(_, first, second) => picture_count(first) + picture_count(second)
+  }
+}
+
 pub fn Block.pictures(self) -> List<Picture> {
   claim result.size > 0
   claim every picture: Picture { result.count_of(picture) == copies(self, picture) }

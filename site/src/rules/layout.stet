@@ -3,6 +3,7 @@
 // To close a seam, each side is magnified by the length of the other's edge, which makes the two
 // edges equal. Nothing is divided, so nothing is ever rounded.
 import ./block { Block, copies }
+import ./meaning { Rect, fills, has_shape }
 import ./pictures { Picture }
 import ./ratio { Length, Ratio }
 
@@ -48,10 +49,16 @@ pub type Layout {
   claim none_overlap(@tiles)
   claim total_area(@tiles) == @width * @height
 
+spec fn Layout.rect(self) -> Rect { Rect { left: 0, top: 0, right: @width, bottom: @height } }
+
+spec fn Layout.shows(self, block: Block) -> Bool { fills(block, @tiles, @rect()) }
+
 pub fn lay_out(block: Block) -> Layout {
+  claim result.shows(block)
+  claim has_shape(block, result.width, result.height)
   claim every picture: Picture { showing(result.tiles, picture) == copies(block, picture) }
 
-  match block {
+  layout = match block {
     :single(picture) => {
       tile = Tile { picture, left: 0, top: 0, scale: 1 }
       Layout { width: picture.width, height: picture.height, tiles: [tile] }
@@ -59,9 +66,18 @@ pub fn lay_out(block: Block) -> Layout {
     :pair(:row, left, right) => side_by_side(lay_out(left), lay_out(right))
     :pair(:column, upper, lower) => stacked(lay_out(upper), lay_out(lower))
   }
+
+  proof meaning.shape_is_forced(block, layout.tiles, layout.rect())
+  layout
 }
 
 fn side_by_side(left: Layout, right: Layout) -> Layout {
+  claim every a: Block {
+    every b: Block {
+      if left.shows(a) and right.shows(b) { result.shows(:pair(:row, a, b)) }
+    }
+  }
+
   seam = left.width * right.height
   Layout {
     width: seam + right.width * left.height,
@@ -71,6 +87,12 @@ fn side_by_side(left: Layout, right: Layout) -> Layout {
 }
 
 fn stacked(upper: Layout, lower: Layout) -> Layout {
+  claim every a: Block {
+    every b: Block {
+      if upper.shows(a) and lower.shows(b) { result.shows(:pair(:column, a, b)) }
+    }
+  }
+
   seam = upper.height * lower.width
   Layout {
     width: upper.width * lower.width,
@@ -86,10 +108,19 @@ fn Layout.magnified(self, factor: Length, left: Int, top: Int) -> List<Tile> {
   claim none_overlap(result)
   claim total_area(result) == @width * @height * factor * factor
   claim every picture: Picture { showing(result, picture) == showing(@tiles, picture) }
+  claim every block: Block {
+    if @shows(block) { fills(block, result, @rect().magnified(factor, left, top)) }
+  }
 
   tiles = @tiles.map(tile => tile.magnified(factor, left, top))
   prove every i in 0..tiles.size { is_magnified(tiles[i], @tiles[i], factor, left, top) }
   proof totals_follow(tiles, @tiles, factor * factor)
+  prove every block: Block {
+    if @shows(block) { fills(block, tiles, @rect().magnified(factor, left, top)) }
+  } by {
+    meaning.still_fills(block, @tiles, tiles, @rect(), factor, left, top)
+  }
+
   tiles
 }
 
@@ -100,8 +131,9 @@ fn Tile.magnified(self, factor: Length, left: Int, top: Int) -> Tile {
   Tile { ..self, left: left + @left * factor, top: top + @top * factor, scale: @scale * factor }
 }
 
-spec fn is_magnified(large: Tile, small: Tile, factor: Int, left: Int, top: Int) -> Bool {
-  large.left == left + small.left * factor
+pub spec fn is_magnified(large: Tile, small: Tile, factor: Int, left: Int, top: Int) -> Bool {
+  large.picture == small.picture
+    and large.left == left + small.left * factor
     and large.right() == left + small.right() * factor
     and large.top == top + small.top * factor
     and large.bottom() == top + small.bottom() * factor
@@ -117,7 +149,11 @@ proof fn totals_follow(large: [Tile], small: [Tile], growth: Int) {
   if large.size > 0 { totals_follow(large[1..], small[1..], growth) }
 }
 
-pub fn Layout.shape(self) -> Ratio { Ratio(@width, @height) }
+pub fn Layout.shape(self) -> Ratio {
+  claim result.width * @height == result.height * @width
+
+  Ratio(@width, @height)
+}
 
 pub fn Layout.tile(self, picture: Picture) -> Tile? {
   @tiles.first_where(tile => tile.picture == picture)

@@ -1,6 +1,7 @@
 // What a wall asks for, and whether an arrangement gives it.
 import ./block { Block, copies }
 import ./layout { Layout, Tile, area_of, lay_out, showing, total_area }
+import ./meaning { has_shape }
 import ./pictures { Picture, Selection, occurrences }
 import ./ratio { Ratio }
 
@@ -24,6 +25,12 @@ pub fn Puzzle.is_solved_by(self, block: Block) -> Bool {
 
   spec has_frames_shape = hung.width * @frame.height == hung.height * @frame.width
   claim result == (has_each_once and has_frames_shape and @demands.all(it => is_met(it, hung)))
+
+  // The same, with the block's shape worked out from the brief, and not by `lay_out`.
+  claim result
+    == (has_each_once
+      and has_shape(block, @frame.width, @frame.height)
+      and @demands.all(it => is_met(it, hung)))
 
   // A near miss never wins: made as tall as the frame, the pictures cover all of the frame's area.
   claim if result {

@@ -9,7 +9,13 @@ import ../rules/pictures { Picture }
 import ../rules/wall_id { WallId }
 import ./saved { SavedWall, read_walls }
 
-live progress = storage.slot("walls", Map<Text, SavedWall>(), from_text: read_walls, on.outside_change: catch_up())
+live progress = storage.slot(
+  "walls",
+  Map<Text, SavedWall>(),
+  from_text: read_walls,
+  on.outside_change: catch_up(),
+)
+
 live wanted = WallId.parse(router.query("wall") else "")
 
 pub var id = @wanted else first_unsolved() else WallId.numbered(1)

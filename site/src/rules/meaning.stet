@@ -1,0 +1,109 @@
+// What a block means, taken from the brief and not from the code. None of this is ever run:
+// layout.stet proves that it lays every block out this way.
+import ./block { Axis, Block, picture_count }
+import ./layout { Tile, is_magnified }
+
+pub spec data Rect { left: Int, top: Int, right: Int, bottom: Int }
+
+// The two parts of a rectangle, on either side of a seam through this tile's top left corner.
+spec fn Rect.before(self, axis: Axis, tile: Tile) -> Rect {
+  if axis == :row { Rect { ..self, right: tile.left } } else { Rect { ..self, bottom: tile.top } }
+}
+
+spec fn Rect.after(self, axis: Axis, tile: Tile) -> Rect {
+  if axis == :row { Rect { ..self, left: tile.left } } else { Rect { ..self, top: tile.top } }
+}
+
+pub spec fn Rect.magnified(self, factor: Int, x: Int, y: Int) -> Rect {
+  Rect {
+    left: x + @left * factor,
+    top: y + @top * factor,
+    right: x + @right * factor,
+    bottom: y + @bottom * factor,
+  }
+}
+
+// These tiles fill the rectangle as the block says. A picture fills all of its rectangle, at its
+// own shape. A pair has one straight seam, with its first part left of it in a row, or above it in
+// a column.
+pub spec fn fills(block: Block, tiles: [Tile], rect: Rect) -> Bool {
+  claim if result {
+    tiles.size == picture_count(block) and tiles[0].left == rect.left and tiles[0].top == rect.top
+  }
+
+  if tiles.size != picture_count(block) { return false }
+  match block {
+    :single(picture) => {
+      tile = tiles[0]
+      tile.picture == picture
+        and tile.left == rect.left
+        and tile.top == rect.top
+        and rect.right - rect.left == picture.width * tile.scale
+        and rect.bottom - rect.top == picture.height * tile.scale
+    }
+    :pair(axis, first, second) => {
+      split = picture_count(first)
+      fills(first, tiles[..split], rect.before(axis, tiles[split]))
+        and fills(second, tiles[split..], rect.after(axis, tiles[split]))
+    }
+  }
+}
+
+// A fraction, which needn't be in lowest terms.
+pub spec data Proportions { width: Int, height: Int }
+
+// In a row, the parts' widths for a height of one add up. In a column, their heights for a width of
+// one do.
+pub spec fn proportions(block: Block) -> Proportions {
+  claim result.width > 0 and result.height > 0
+
+  match block {
+    :single(picture) => Proportions { width: picture.width, height: picture.height }
+    :pair(axis, first, second) => {
+      (a, b) = (proportions(first), proportions(second))
+      sum = a.width * b.height + b.width * a.height
+      match axis {
+        :row => Proportions { width: sum, height: a.height * b.height }
+        :column => Proportions { width: a.width * b.width, height: sum }
+      }
+    }
+  }
+}
+
+pub spec fn has_shape(block: Block, width: Int, height: Int) -> Bool {
+  width * proportions(block).height == height * proportions(block).width
+}
+
+// However a block is drawn, it has those proportions. So no other layout could fit a frame that
+// ours misses.
+pub proof fn shape_is_forced(block: Block, tiles: [Tile], rect: Rect) {
+  require fills(block, tiles, rect)
+  claim has_shape(block, rect.right - rect.left, rect.bottom - rect.top)
+
+  if block is :pair(axis, first, second) {
+    split = picture_count(first)
+    shape_is_forced(first, tiles[..split], rect.before(axis, tiles[split]))
+    shape_is_forced(second, tiles[split..], rect.after(axis, tiles[split]))
+  }
+}
+
+pub proof fn still_fills(
+  block: Block,
+  small: [Tile],
+  large: [Tile],
+  rect: Rect,
+  factor: Int,
+  x: Int,
+  y: Int,
+) {
+  require large.size == small.size
+  require every i in 0..large.size { is_magnified(large[i], small[i], factor, x, y) }
+  claim if fills(block, small, rect) { fills(block, large, rect.magnified(factor, x, y)) }
+
+  if block is :pair(axis, first, second) and small.size == picture_count(block) {
+    split = picture_count(first)
+    (before, after) = (rect.before(axis, small[split]), rect.after(axis, small[split]))
+    still_fills(first, small[..split], large[..split], before, factor, x, y)
+    still_fills(second, small[split..], large[split..], after, factor, x, y)
+  }
+}
