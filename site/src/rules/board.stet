@@ -1,7 +1,9 @@
 // Where every picture of a wall is: in the one block that hangs in the frame, or on the floor.
 import ./block { Block, copies }
 import ./edits { Side, copies_if_any }
+import ./moves { blocks_with, can_dock, can_lift, is_block_of, is_hung, is_just, is_on_floor, lies }
 import ./pictures { Picture, Selection, occurrences }
+import ./sides { first_of, has, side_of }
 
 // Where a player can put what they're carrying.
 pub type Destination =
@@ -10,7 +12,7 @@ pub type Destination =
   | beside(side: Side, target: List<Picture>)
   | instead_of(Picture)
 
-spec fn copies_in(blocks: [Block], picture: Picture) -> Int {
+pub spec fn copies_in(blocks: [Block], picture: Picture) -> Int {
   blocks.sum(block => copies(block, picture))
 }
 
@@ -26,12 +28,16 @@ pub type Board {
   }
 
 pub fn Board.new(take pictures: Selection) -> Board {
+  claim result.pictures == pictures and result.hung is none
+  claim every a: Picture, side: Side, b: Picture { not lies(result, a, side, b) }
+
   floor = one_by_one(pictures)
   Board { pictures, hung: none, floor }
 }
 
 fn one_by_one(pictures: [Picture]) -> List<Block> {
   claim every picture: Picture { copies_in(result, picture) == pictures.count_of(picture) }
+  claim every a: Picture, side: Side, b: Picture { blocks_with(result, a, side, b) == 0 }
 
   var blocks = List<Block>()
   for picture in pictures { blocks.push(:single(picture)) }
@@ -41,6 +47,15 @@ fn one_by_one(pictures: [Picture]) -> List<Block> {
 
 // Gives none unless the blocks hold just these pictures, once each.
 pub fn Board.of(pictures: Selection, hung: Block?, floor: List<Block>) -> Board? {
+  claim (result is not none) == every picture: Picture {
+    copies_if_any(hung, picture) + copies_in(floor, picture)
+      == if pictures.has(picture) { 1 } else { 0 }
+  }
+
+  claim if result is some(board) {
+    board.pictures == pictures and board.hung == hung and board.floor == floor
+  }
+
   var found = pictures_in(floor)
   if hung is some(block) { found.append(block.pictures()) }
   if Picture.all.any(picture => occurrences(found, picture) != occurrences(pictures, picture)) {
@@ -63,13 +78,40 @@ fn pictures_in(blocks: [Block]) -> List<Picture> {
 // the frame isn't empty, the group ends up on the floor.
 pub fn Board.carry(edit self, group: [Picture], destination: Destination) {
   claim @pictures == old @pictures
+  claim if destination is :floor and can_lift(old self, group) {
+    moves.is_put_down(old self, self, group)
+  }
+
+  claim if destination is :empty_frame
+      and can_lift(old self, group)
+      and (every picture: Picture { group.has(picture) or not is_hung(old self, picture) }) {
+    moves.is_hung_alone(old self, self, group)
+  }
+
+  claim if destination is :beside(side, target)
+      and can_lift(old self, group)
+      and can_dock(old self, group, target) {
+    moves.is_docked(old self, self, group, side, target)
+  }
+
+  claim if destination is :instead_of(other)
+      and group is [picture]
+      and @pictures.has(picture)
+      and @pictures.has(other) {
+    moves.is_swapped(old self, self, picture, other)
+  }
 
   if destination is :instead_of(other) and group is [picture] { return @swap(picture, other) }
   @take_down(group)
-  at = @find_on_floor(group) else return
   match destination {
-    :empty_frame => @hang(at)
-    :beside(side, target) => @dock(at, side, target)
+    :empty_frame => @hang(group)
+    :beside(side, target) => {
+      prove if can_lift(old self, group) and can_dock(old self, group, target) {
+        can_dock(self, group, target)
+      }
+
+      @dock(group, side, target)
+    }
     :floor | :instead_of(_) => {}
   }
 }
@@ -81,32 +123,106 @@ pub fn Board.block_with(self, group: [Picture]) -> Block? {
 
 // The position of the floor's block that has any of the group in it.
 pub fn Board.find_on_floor(self, group: [Picture]) -> Int? {
+  claim if result is some(at) {
+    0 <= at < @floor.size and first_of(@floor[at], group) is not none
+  } else {
+    every block in @floor, picture in group { not has(block, picture) }
+  }
+
   @floor.find_where(block => edits.only(block, group) is not none)
 }
 
 fn Board.take_down(edit self, group: [Picture]) {
+  claim if can_lift(old self, group) {
+    moves.is_put_down(old self, self, group) and is_on_floor(self, group)
+  }
+
+  claim if (every picture: Picture { group.has(picture) or not is_hung(old self, picture) }) {
+    @hung is none
+  }
+
   hung = @hung else return
+  prove has(hung, sides.any_of(hung))
   piece = edits.only(hung, group) else return
+  prove if can_lift(self, group) {
+    every picture in group { has(hung, picture) }
+  }
+
+  prove if can_lift(self, group) { is_just(piece, group) }
+  prove if can_lift(self, group) {
+    every block in @floor { first_of(block, group) is none }
+  }
+
   @hung = edits.without(hung, group)
   @floor.push(piece)
 }
 
-fn Board.hang(edit self, at: Int) {
+fn Board.hang(edit self, group: [Picture]) {
+  claim every a: Picture, side: Side, b: Picture {
+    lies(self, a, side, b) == lies(old self, a, side, b)
+  }
+
+  claim if is_on_floor(old self, group) and old @hung is none {
+    every picture: Picture { is_hung(self, picture) == group.has(picture) }
+  }
+
+  at = @find_on_floor(group) else return
   if @hung is none { @hung = @floor.remove(at) }
 }
 
-fn Board.dock(edit self, at: Int, side: Side, target: [Picture]) {
+fn Board.dock(edit self, group: [Picture], side: Side, target: [Picture]) {
+  spec is_fair = is_on_floor(old self, group) and can_dock(old self, group, target)
+  claim if is_fair { moves.is_docked(old self, self, group, side, target) }
+
+  at = @find_on_floor(group) else return
   piece = @floor[at]
+  prove if is_fair { is_just(piece, group) }
+  prove is_block_of(self, piece, false)
   if @hung is some(hung) and edits.dock(hung, piece, side, target) is some(docked) {
+    prove if is_fair {
+      sides.is_run(hung, target) and every picture in target { has(hung, picture) }
+    } by {
+      moves.target_is_a_run(self, hung, true, group, target)
+    }
+
+    prove if is_fair { sides.is_joined(docked, hung, piece, side, target) }
     @hung = docked
     _ = @floor.remove(at)
+    prove @hung is some(joined) and is_block_of(self, joined, true)
   } else if @find_on_floor(target) is some(other) and other != at {
+    spec block = @floor[other]
+    prove is_block_of(self, block, false)
+    prove sides.share_none(block, piece)
+    prove if is_fair {
+      sides.is_run(block, target) and every picture in target { has(block, picture) }
+    } by {
+      moves.target_is_a_run(self, block, false, group, target)
+    }
+
     @floor[other] = edits.dock(@floor[other], piece, side, target) else return
+    spec docked = @floor[other]
+    prove if is_fair { sides.is_joined(docked, block, old @floor[at], side, target) }
     _ = @floor.remove(at)
+    prove is_block_of(self, docked, false)
+    prove every a: Picture, way: Side, b: Picture {
+      has(docked, a) or has(docked, b) or lies(self, a, way, b) == lies(old self, a, way, b)
+    }
+
+    prove if is_fair {
+      every carried in group, neighbor in target {
+        has(docked, carried) and side_of(docked, carried, neighbor) == side
+      }
+    }
+
+    prove if is_fair {
+      every carried in group, neighbor in target { lies(self, carried, side, neighbor) }
+    }
   }
 }
 
 fn Board.swap(edit self, a: Picture, b: Picture) {
+  claim if @pictures.has(a) and @pictures.has(b) { moves.is_swapped(old self, self, a, b) }
+
   if not (@pictures.has(a) and @pictures.has(b)) { return }
   @hung = @hung.map(block => edits.swapped(block, a, b))
   @floor = all_swapped(@floor, a, b)
@@ -115,6 +231,11 @@ fn Board.swap(edit self, a: Picture, b: Picture) {
 fn all_swapped(blocks: [Block], a: Picture, b: Picture) -> List<Block> {
   claim every picture: Picture {
     copies_in(result, picture) == copies_in(blocks, edits.partner(picture, a, b))
+  }
+
+  claim every x: Picture, side: Side, y: Picture {
+    blocks_with(result, x, side, y)
+      == blocks_with(blocks, edits.partner(x, a, b), side, edits.partner(y, a, b))
   }
 
   var changed = List<Block>()
@@ -126,9 +247,27 @@ fn all_swapped(blocks: [Block], a: Picture, b: Picture) -> List<Block> {
 // Leaves a group on the floor as single pictures.
 pub fn Board.separate(edit self, group: [Picture]) {
   claim @pictures == old @pictures
+  claim if can_lift(old self, group) { moves.is_taken_apart(old self, self, group) }
 
   @take_down(group)
   at = @find_on_floor(group) else return
+  prove if can_lift(old self, group) { is_just(@floor[at], group) }
+  spec lifted = self
+  spec block = @floor[at]
+  prove is_block_of(self, block, false)
   singles = one_by_one(@floor.remove(at).pictures())
+  spec rest = @floor
+  prove every a: Picture, side: Side, b: Picture {
+    blocks_with(rest, a, side, b)
+      == blocks_with(lifted.floor, a, side, b) - if side_of(block, a, b) == side { 1 } else { 0 }
+  }
+
   @floor.append(singles)
+  prove every a: Picture, side: Side, b: Picture {
+    blocks_with(@floor, a, side, b) == blocks_with(rest, a, side, b)
+  }
+
+  prove every a: Picture, side: Side, b: Picture {
+    lies(self, a, side, b) == (lies(lifted, a, side, b) and not has(block, a) and not has(block, b))
+  }
 }

@@ -2,6 +2,7 @@
 // that none is lost or doubled.
 import ./block { Axis, Block, copies }
 import ./pictures { Picture }
+import ./sides { first_of, has, is_joined, is_run, share_none, side_if_any, side_of }
 
 pub type Side = left | right | top | bottom
 
@@ -11,8 +12,13 @@ pub spec fn copies_if_any(block: Block?, picture: Picture) -> Int {
 
 // The group's own pictures, arranged as they are in the block.
 pub fn only(block: Block, group: [Picture]) -> Block? {
+  claim (result is none) == (first_of(block, group) is none)
   claim every picture: Picture {
     copies_if_any(result, picture) == if group.has(picture) { copies(block, picture) } else { 0 }
+  }
+
+  claim every a: Picture, b: Picture {
+    if group.has(a) and group.has(b) { side_if_any(result, a, b) == side_of(block, a, b) }
   }
 
   match block {
@@ -23,8 +29,16 @@ pub fn only(block: Block, group: [Picture]) -> Block? {
 
 // What's left when the group has been taken out.
 pub fn without(block: Block, group: [Picture]) -> Block? {
+  claim if (every picture: Picture { group.has(picture) or not has(block, picture) }) {
+    result is none
+  }
+
   claim every picture: Picture {
     copies_if_any(result, picture) == if group.has(picture) { 0 } else { copies(block, picture) }
+  }
+
+  claim every a: Picture, b: Picture {
+    if not (group.has(a) or group.has(b)) { side_if_any(result, a, b) == side_of(block, a, b) }
   }
 
   match block {
@@ -50,6 +64,11 @@ pub fn dock(block: Block, piece: Block, side: Side, target: [Picture]) -> Block?
     }
   }
 
+  claim (result is none) == (first_of(block, target) is none)
+  claim if result is some(docked) and is_run(block, target) and share_none(block, piece) {
+    is_joined(docked, block, piece, side, target)
+  }
+
   neighbor = try only(block, target)
   joined: Block = match side {
     :left => :pair(:row, piece, neighbor)
@@ -69,6 +88,22 @@ fn substitute(block: Block, group: [Picture], replacement: Block) -> Block? {
       copies(changed, picture) == kept + copies(replacement, picture)
     } else {
       kept == copies(block, picture)
+    }
+  }
+
+  claim (result is none) == (first_of(block, group) is none)
+  claim if result is some(changed)
+      and first_of(block, group) is some(place)
+      and (every p: Picture { not (has(block, p) and has(replacement, p)) or group.has(p) }) {
+    every a: Picture, b: Picture {
+      if has(changed, a) and has(changed, b) {
+        side_of(changed, a, b) == match (has(replacement, a), has(replacement, b)) {
+          (true, true) => side_of(replacement, a, b)
+          (true, false) => side_of(block, place, b)
+          (false, true) => side_of(block, a, place)
+          (false, false) => side_of(block, a, b)
+        }
+      }
     }
   }
 
@@ -92,6 +127,10 @@ pub fn partner(picture: Picture, a: Picture, b: Picture) -> Picture {
 pub fn swapped(block: Block, a: Picture, b: Picture) -> Block {
   claim every picture: Picture {
     copies(result, picture) == copies(block, partner(picture, a, b))
+  }
+
+  claim every x: Picture, y: Picture {
+    side_of(result, x, y) == side_of(block, partner(x, a, b), partner(y, a, b))
   }
 
   match block {

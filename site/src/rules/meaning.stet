@@ -1,7 +1,10 @@
 // What a block means, taken from the brief and not from the code. None of this is ever run:
 // layout.stet proves that it lays every block out this way.
-import ./block { Axis, Block, picture_count }
+import ./block { Axis, Block, copies, picture_count }
+import ./edits { Side }
 import ./layout { Tile, is_magnified }
+import ./pictures { Picture }
+import ./sides { has, side_of }
 
 pub spec data Rect { left: Int, top: Int, right: Int, bottom: Int }
 
@@ -105,5 +108,56 @@ pub proof fn still_fills(
     (before, after) = (rect.before(axis, small[split]), rect.after(axis, small[split]))
     still_fills(first, small[..split], large[..split], before, factor, x, y)
     still_fills(second, small[split..], large[split..], after, factor, x, y)
+  }
+}
+
+spec fn rect_of(tile: Tile) -> Rect {
+  (width, height) = (tile.picture.width * tile.scale, tile.picture.height * tile.scale)
+  Rect { left: tile.left, top: tile.top, right: tile.left + width, bottom: tile.top + height }
+}
+
+spec fn Rect.is_within(self, outer: Rect) -> Bool {
+  outer.left <= @left < @right <= outer.right and outer.top <= @top < @bottom <= outer.bottom
+}
+
+spec fn Rect.is_past(self, side: Side, other: Rect) -> Bool {
+  match side {
+    :left => @right <= other.left
+    :right => @left >= other.right
+    :top => @bottom <= other.top
+    :bottom => @top >= other.bottom
+  }
+}
+
+// The sides that the claims about moves speak of are the ones that a player sees: a picture that's
+// on the left of another is laid out wholly to the left of it, and so on.
+pub proof fn sides_are_as_drawn(block: Block, tiles: [Tile], rect: Rect, i: Int, j: Int) {
+  require fills(block, tiles, rect) and 0 <= i < tiles.size and 0 <= j < tiles.size
+  require every picture: Picture { copies(block, picture) <= 1 }
+  claim if side_of(block, tiles[i].picture, tiles[j].picture) is some(side) {
+    rect_of(tiles[i]).is_past(side, rect_of(tiles[j]))
+  }
+
+  if block is :pair(axis, first, second) {
+    split = picture_count(first)
+    (before, after) = (rect.before(axis, tiles[split]), rect.after(axis, tiles[split]))
+    stays_within(first, tiles[..split], before)
+    stays_within(second, tiles[split..], after)
+    if i < split and j < split { sides_are_as_drawn(first, tiles[..split], before, i, j) }
+    if i >= split and j >= split {
+      sides_are_as_drawn(second, tiles[split..], after, i - split, j - split)
+    }
+  }
+}
+
+proof fn stays_within(block: Block, tiles: [Tile], rect: Rect) {
+  require fills(block, tiles, rect)
+  claim rect.left < rect.right and rect.top < rect.bottom
+  claim every tile in tiles { has(block, tile.picture) and rect_of(tile).is_within(rect) }
+
+  if block is :pair(axis, first, second) {
+    split = picture_count(first)
+    stays_within(first, tiles[..split], rect.before(axis, tiles[split]))
+    stays_within(second, tiles[split..], rect.after(axis, tiles[split]))
   }
 }

@@ -1,6 +1,8 @@
+import sim
 import ../rules/block { Block }
 import ../rules/board { Board }
 import ../rules/edits
+import ../rules/moves { can_dock, can_lift }
 import ../rules/museum { exhibits }
 import ../rules/notation { block_of, write }
 import ../rules/pictures { Selection }
@@ -154,4 +156,21 @@ test "each dot puts a picture or a group along the whole of the side that it mar
       expect written(edits.without(placed.block, held)) == written(lifted.block_with(target))
     }
   }
+}
+
+// The claims on a move are for a group that can be lifted and a target that's a rectangle.
+fn offered(board: Board, held: [Picture], destination: Destination) {
+  tested claim can_lift(board, held)
+  tested claim if destination is :beside(_, target) { can_dock(board, held, target) }
+}
+
+test "the moves that the dots offer are ones that the proofs cover" (index: WallIndex, seed: u32) {
+  puzzle = exhibits[index].wall.puzzle
+  board = sample_board(puzzle.pictures, seed)
+  groups = liftable(board)
+  held = groups[Sim.below(groups.size)]
+  var lifted = copy board
+  lifted.carry(held, :floor)
+  spots = spots_for(Scene(wide_stage, puzzle.frame, lifted), held)
+  offered(board, held, spots[Sim.below(spots.size)].destination)
 }
