@@ -1,9 +1,10 @@
 // Where every picture of a wall is: in the one block that hangs in the frame, or on the floor.
 import ./block { Block, copies }
 import ./edits { Side, copies_if_any }
-import ./moves { blocks_with, can_dock, can_lift, is_block_of, is_hung, is_just, is_on_floor, lies }
+import ./move_lemmas { Merge, is_block_of, merge_docks, taking_down }
+import ./moves { blocks_with, can_dock, can_lift, is_hung, is_just, is_on_floor, lies }
 import ./pictures { Picture, Selection, occurrences }
-import ./sides { first_of, has, side_of }
+import ./sides { first_of, has }
 
 // Where a player can put what they're carrying.
 pub type Destination =
@@ -144,17 +145,9 @@ fn Board.take_down(edit self, group: [Picture]) {
   hung = @hung else return
   prove has(hung, sides.any_of(hung))
   piece = edits.only(hung, group) else return
-  prove if can_lift(self, group) {
-    every picture in group { has(hung, picture) }
-  }
-
-  prove if can_lift(self, group) { is_just(piece, group) }
-  prove if can_lift(self, group) {
-    every block in @floor { first_of(block, group) is none }
-  }
-
   @hung = edits.without(hung, group)
   @floor.push(piece)
+  proof taking_down(old self, self, @floor[@floor.size - 1], group)
 }
 
 fn Board.hang(edit self, group: [Picture]) {
@@ -171,52 +164,27 @@ fn Board.hang(edit self, group: [Picture]) {
 }
 
 fn Board.dock(edit self, group: [Picture], side: Side, target: [Picture]) {
-  spec is_fair = is_on_floor(old self, group) and can_dock(old self, group, target)
-  claim if is_fair { moves.is_docked(old self, self, group, side, target) }
+  claim if is_on_floor(old self, group) and can_dock(old self, group, target) {
+    moves.is_docked(old self, self, group, side, target)
+  }
 
   at = @find_on_floor(group) else return
   piece = @floor[at]
-  prove if is_fair { is_just(piece, group) }
-  prove is_block_of(self, piece, false)
+  prove if is_on_floor(self, group) { is_just(piece, group) }
   if @hung is some(hung) and edits.dock(hung, piece, side, target) is some(docked) {
-    prove if is_fair {
-      sides.is_run(hung, target) and every picture in target { has(hung, picture) }
-    } by {
-      moves.target_is_a_run(self, hung, true, group, target)
-    }
-
-    prove if is_fair { sides.is_joined(docked, hung, piece, side, target) }
+    spec merge = Merge { piece, block: hung, joined: docked, in_frame: true }
     @hung = docked
     _ = @floor.remove(at)
-    prove @hung is some(joined) and is_block_of(self, joined, true)
+    proof merge_docks(old self, self, merge, group, side, target)
   } else if @find_on_floor(target) is some(other) and other != at {
-    spec block = @floor[other]
-    prove is_block_of(self, block, false)
-    prove sides.share_none(block, piece)
-    prove if is_fair {
-      sides.is_run(block, target) and every picture in target { has(block, picture) }
-    } by {
-      moves.target_is_a_run(self, block, false, group, target)
-    }
-
-    @floor[other] = edits.dock(@floor[other], piece, side, target) else return
-    spec docked = @floor[other]
-    prove if is_fair { sides.is_joined(docked, block, old @floor[at], side, target) }
+    docked = edits.dock(@floor[other], piece, side, target) else return
+    spec merge = Merge { piece, block: @floor[other], joined: docked, in_frame: false }
+    prove is_block_of(self, merge.piece, false) and is_block_of(self, merge.block, false)
+    prove sides.share_none(merge.block, merge.piece)
+    @floor[other] = docked
     _ = @floor.remove(at)
-    prove is_block_of(self, docked, false)
-    prove every a: Picture, way: Side, b: Picture {
-      has(docked, a) or has(docked, b) or lies(self, a, way, b) == lies(old self, a, way, b)
-    }
-
-    prove if is_fair {
-      every carried in group, neighbor in target {
-        has(docked, carried) and side_of(docked, carried, neighbor) == side
-      }
-    }
-
-    prove if is_fair {
-      every carried in group, neighbor in target { lies(self, carried, side, neighbor) }
-    }
+    prove is_block_of(self, merge.joined, false)
+    proof merge_docks(old self, self, merge, group, side, target)
   }
 }
 
@@ -251,22 +219,11 @@ pub fn Board.separate(edit self, group: [Picture]) {
 
   @take_down(group)
   at = @find_on_floor(group) else return
-  prove if can_lift(old self, group) { is_just(@floor[at], group) }
   spec lifted = self
   spec block = @floor[at]
   prove is_block_of(self, block, false)
   singles = one_by_one(@floor.remove(at).pictures())
-  spec rest = @floor
-  prove every a: Picture, side: Side, b: Picture {
-    blocks_with(rest, a, side, b)
-      == blocks_with(lifted.floor, a, side, b) - if side_of(block, a, b) == side { 1 } else { 0 }
-  }
-
   @floor.append(singles)
-  prove every a: Picture, side: Side, b: Picture {
-    blocks_with(@floor, a, side, b) == blocks_with(rest, a, side, b)
-  }
-
   prove every a: Picture, side: Side, b: Picture {
     lies(self, a, side, b) == (lies(lifted, a, side, b) and not has(block, a) and not has(block, b))
   }

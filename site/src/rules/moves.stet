@@ -4,7 +4,7 @@ import ./block { Block, copies }
 import ./board { Board, copies_in }
 import ./edits { Side, copies_if_any, partner }
 import ./pictures { Picture }
-import ./sides { first_of, has, is_joined, is_run, side_if_any, side_of }
+import ./sides { first_of, has, side_if_any, side_of }
 
 pub spec fn is_hung(board: Board, picture: Picture) -> Bool {
   copies_if_any(board.hung, picture) > 0
@@ -128,30 +128,4 @@ pub spec fn is_taken_apart(before: Board, after: Board, group: [Picture]) -> Boo
       and lies(after, a, side, b)
         == (not (group.has(a) or group.has(b)) and lies(before, a, side, b))
   }
-}
-
-// The block is one of the board's, in the frame or on the floor.
-pub spec fn is_block_of(board: Board, block: Block, in_frame: Bool) -> Bool {
-  (every picture: Picture {
-    not has(block, picture) or is_hung(board, picture) == in_frame
-  })
-    and every a: Picture, side: Side, b: Picture {
-      not (has(block, a) or has(block, b))
-        or lies(board, a, side, b) == (side_of(block, a, b) == side)
-    }
-}
-
-pub proof fn target_is_a_run(
-  board: Board,
-  block: Block,
-  in_frame: Bool,
-  group: [Picture],
-  target: [Picture],
-) {
-  require can_dock(board, group, target) and is_block_of(board, block, in_frame)
-  require first_of(block, target) is not none and first_of(block, group) is none
-  claim every picture in target { has(block, picture) }
-  claim is_run(block, target)
-
-  prove every picture in target { has(block, picture) }
 }
