@@ -1,5 +1,8 @@
+import ../rules/edits
+import ../rules/museum { exhibits }
 import ../rules/notation
 import ../rules/ratio { Ratio }
+import ../rules/samples { sample_board }
 
 const squares = Puzzle {
   pictures: [:fox, :moon, :lemons],
@@ -30,4 +33,18 @@ test "an answer meets every goal" {
     "+It has the most area",
     "+They share an edge",
   ]
+}
+
+// An answer with two pictures swapped is often a near miss, and sometimes another answer.
+test "every goal is ticked exactly when the judge accepts the wall" (seed: u32) {
+  for exhibit in exhibits {
+    puzzle = exhibit.wall.puzzle
+    count = puzzle.pictures.size
+    (a, b) = (puzzle.pictures[seed % count], puzzle.pictures[seed / count % count])
+    near: Block? = edits.swapped(exhibit.wall.answer, a, b)
+    for hung in [near, sample_board(puzzle.pictures, seed).hung] {
+      is_solved = hung is some(block) and puzzle.is_solved_by(block)
+      expect goals(puzzle, hung).all(goal => goal.is_met) == is_solved
+    }
+  }
 }
