@@ -18,6 +18,8 @@ been tried only in Chromium.
   picture or group it will rest against, and the placard shows what would come of it.
 - **Group.** Pictures that are docked on the floor move as one. In the frame, a brass clip carries
   the two parts that it joins. Click a group, and a button offers to take it apart.
+- **Small pictures.** A clip that would cover a picture's middle moves aside, and hangs from its
+  seam by a cord. A picture that's too small to hit gets a tag on a cord, which carries it.
 - **Swap.** Drop a picture on the middle of one that's in the frame.
 - **Mind the gap.** It's labeled with its own shape, which is the shape that you still need.
 - **Demands.** A picture with a crown has to be the largest. Two with linked rings have to touch.
@@ -35,33 +37,65 @@ The brief leaves some things open, and these are the choices that were made.
 - Pictures can't be turned.
 - A piece docks along the whole side of a picture, or of a run of neighbors in a row or a column.
   So a pinwheel, which has no straight seam right across it, can't be built. No wall needs one.
+- A wall's address always means the same wall, since links and saves hold nothing else.
+- A damaged field in a save costs only that field. A save that isn't a JSON object at all counts as
+  empty, and its text is set aside under the key "walls.unread".
 
 ### What's proved
 
+Layout:
+
 - A block has no gaps and no overlaps. Its pictures lie inside it, none covers another, and their
   areas add up to its own.
+- It's laid out as it was docked. A row's parts run from left to right at one height, a column's
+  from top to bottom at one width, and each picture fills its place at its own shape.
+- Widths add in a row, and heights in a column. No other way of drawing the block has another shape.
+
+Moves:
+
 - After any move, each of the wall's pictures is in exactly one place, in the frame or on the floor.
+- Docking puts a picture or a group on the chosen side of its target, with nothing between them.
+  Hanging and putting down take it to the empty frame or the floor, and taking apart leaves it as
+  single pictures. Swapping exchanges two pictures' places. None of them rearranges anything else.
+- The sides that those claims speak of are the sides in the layout.
+
+The claims on where a move puts things are for a piece that's all in the frame or is one whole block
+on the floor, and for a target that's a rectangle. That the page offers only such moves is tested.
+They say nothing about the order of the blocks on the floor.
+
+The judge:
+
 - A wall is solved if and only if the block has each picture once, has exactly the frame's
   proportions, and meets every demand. So a near miss never counts, and every block that fits does.
 - A demand counts as met exactly when its picture is largest, or its two touch, as defined above.
 - The gap's shape is exact: docking a piece of that shape there would give the frame's proportions.
-- A saved solution counts only if it solves its wall.
+- A saved solution counts only if it solves its wall. Saving an unsolved board leaves that wall's
+  solution as it was. Reading and writing the saved text are only tested.
 
-The proofs are about calls that return. Arithmetic that overflowed would stop with an error and not
-give a wrong answer, and the seven pictures of the largest wall are far too few to cause that.
+The proofs stop at the whole numbers in src/rules/, so none says what's drawn, or which move a
+click means. They're about calls that return. Arithmetic that overflowed would stop with an error
+and not give a wrong answer. That no wall is large enough for that isn't proved.
 
-Two rules are kept without a proof of their own. A picture can't be stretched or cropped, because
-its tile has just one scale. And every wall has an answer, because it's built round one, which the
-judge checks each time that a wall is made.
+### What's checked at run time
+
+Every wall has an answer, because it's built round one, which the judge checks each time that a wall
+is made.
 
 ### What's only tested
 
-- That a move puts a piece where it was aimed, and that a row is laid out in its own order.
-- That the dots offer every way to dock a picture, once each.
-- That making a surprise wall comes to an end.
-- Everything that's drawn, which uses floats. Tests play all 24 walls in Chromium and measure a
-  finished one, and test/artwork.stet checks each picture file's shape.
-- Dragging, touch, keys, undo, hints, addresses and saving, with two tabs or damaged saves too.
+- That the dots offer every way to dock a picture or a group, once each, and that each dot docks on
+  the side that it marks. This is tried on random boards.
+- That no picture is stretched or cropped on the screen. Chromium measures finished and unfinished
+  blocks, the gap, groups on the floor, a drag and the small copies, on a desktop and on a phone
+  either way up. test/artwork.stet checks each picture file's shape.
+- That every picture, clip, tag and dot can be hit. This is worked out for random boards on all 24
+  walls, and a few crowded ones are tapped in Chromium.
+- That an address keeps its wall. The 24 numbered walls, 200 surprises of each size and a year of
+  daily walls are pinned.
+- That making a surprise wall comes to an end, and that the placard's ticks agree with the judge.
+- That any board reads back as it was saved, and that damage costs no other field or wall.
+- Dragging, touch, keys, undo, hints and addresses, with two tabs too. All 24 walls are played to
+  their end in Chromium.
 
 Nothing tests how the sounds sound, or the animations.
 
@@ -69,8 +103,8 @@ Nothing tests how the sounds sound, or the animations.
 
 | In site/ | What it has |
 |-|-|
-| src/rules/ | The puzzle, in whole numbers, with all but one of the claims. Start at layout.stet |
-| src/scene/ | Where things are drawn, and which dot a pointer means |
+| src/rules/ | The puzzle, in whole numbers, with nearly all the claims. Start at layout.stet. What the claims mean by a block, a side and a move is in meaning.stet, sides.stet and moves.stet |
+| src/scene/ | Where pictures, handles and dots are drawn, and which dot a pointer means |
 | src/state/ | The game, the hand, dragging, keys and saving |
 | src/views/ | The stage, the placard and the dialogs, each with its style sheet |
 | public/pictures/ | The eighteen pictures |
