@@ -19,7 +19,7 @@ SavedWall is Json
 // Every wall's progress, by the wall's key. Gives none only if the text isn't a JSON object, which
 // the slot then sets aside.
 pub fn read_walls(text: Str) -> Map<Text, SavedWall>? {
-  json.decode_saved<Map<Text, SavedWall>>(text) catch _ { return salvage_walls(text) }
+  json.try_decode<Map<Text, SavedWall>>(text) else salvage_walls(text)
 }
 
 // Reads a field at a time, so that a damaged field costs only itself.
