@@ -62,6 +62,15 @@ test "one wall's damaged save costs no other wall its solution" {
   expect gap(tab) == "gap 3:1" and tab.texts(css(".tally")) == ["1/24"]
 }
 
+test "a damaged floor leaves the frame as it was, and a damaged frame leaves the floor" {
+  tab = open_blank_tab()
+  tab.store(:local, "walls", `{"3": {"hung": "fox / moon", "floor": 7}}`)
+  tab.visit("/?wall=3")
+  expect gap(tab) == "gap 1:1" and on_floor(tab) == 1
+  tab.store(:local, "walls", `{"3": {"hung": "fax", "floor": ["moon / lemons"]}}`)
+  expect tab.texts(css(".group-shape")) == ["1:2"] and on_floor(tab) == 3
+}
+
 test "damage that comes from another tab leaves this one's wall and solution alone" {
   tab = open_tab("/")
   hang_pair(tab, "Fox", "Cat")
