@@ -53,6 +53,25 @@ test "any board comes back as it was left, and the wall stays solved" (seed: u32
   }
 }
 
+type WallIndex = Int where 0 <= it < 24
+
+test "damage to one block leaves every other block as it was" (index: WallIndex, seed: u32) {
+  junk = each("", "fax", "fox |", "moon | moon", "owl | pear | teapot | village")
+  puzzle = exhibits[index].wall.puzzle
+  var sound = SavedWall {}
+  sound.keep(sample_board(puzzle.pictures, seed), puzzle)
+
+  (hung, floor) = written(SavedWall { ..sound, hung: junk }.board(puzzle))
+  expect hung is none and sound.floor.all(block => floor.has(block))
+  for at in 0..sound.floor.size {
+    var damaged = copy sound
+    damaged.floor[at] = junk
+    (kept, rest) = written(damaged.board(puzzle))
+    expect (kept else "") == sound.hung
+    expect sound.floor.all(block => block == sound.floor[at] or rest.has(block))
+  }
+}
+
 test "a saved solution that fills the frame but misses a demand doesn't count" {
   puzzle = exhibits[18].wall.puzzle
   answer = "balloon | (peaks / (dunes | moon))"
