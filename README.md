@@ -38,8 +38,9 @@ The brief leaves some things open, and these are the choices that were made.
 - A piece docks along the whole side of a picture, or of a run of neighbors in a row or a column.
   So a pinwheel, which has no straight seam right across it, can't be built. No wall needs one.
 - A wall's address always means the same wall, since links and saves hold nothing else.
-- A damaged field in a save costs only that field. A save that isn't a JSON object at all counts as
-  empty, and its text is set aside under the key "walls.unread".
+- A damaged field in a save costs only that field, and a damaged block's pictures go back to the
+  floor. A save that isn't a JSON object at all counts as empty, and its text is set aside under
+  the key "walls.unread".
 
 ### What's proved
 

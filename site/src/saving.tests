@@ -48,7 +48,9 @@ test "saved text that breaks the rules counts for nothing" {
   tab = open_blank_tab()
   tab.store(:local, "walls", "\{\"1\": \{\"hung\": \"{block}\", \"solution\": \"{block}\"}}")
   tab.visit("/")
-  expect tab.address() == "/?wall=1" and on_floor(tab) == 2
+
+  // The Fox alone is no solution, but it's a fair start.
+  expect tab.address() == "/?wall=1" and on_floor(tab) == if block == "fox" { 1 } else { 2 }
 }
 
 test "one wall's damaged save costs no other wall its solution" {

@@ -4,6 +4,7 @@ import json { Json }
 import ../rules/block { Block }
 import ../rules/board { Board }
 import ../rules/notation
+import ../rules/pictures { Picture, occurrences }
 import ../rules/puzzle { Puzzle }
 
 pub data SavedWall {
@@ -46,9 +47,27 @@ fn salvage_wall(entry: json.Node) -> SavedWall {
   }
 }
 
+// Every sound block is where it was left, and the pictures that are in none lie on the floor.
 pub fn SavedWall.board(self, puzzle: Puzzle) -> Board {
-  floor = @floor.filter_map(text => notation.read(text))
-  Board.of(puzzle.pictures, notation.read(@hung), floor) else Board(puzzle.pictures)
+  var spare = List<Picture>(), floor = List<Block>()
+  spare.extend(puzzle.pictures)
+  hung = build(@hung, edit spare)
+  for text in @floor {
+    if build(text, edit spare) is some(block) { floor.push(block) }
+  }
+
+  for picture in spare { floor.push(:single(picture)) }
+
+  Board.of(puzzle.pictures, hung, floor) else panic("each picture is used once")
+}
+
+// Makes a block out of spare pictures. Gives none, and uses none up, unless they're enough for it.
+fn build(text: Str, edit spare: List<Picture>) -> Block? {
+  block = try notation.read(text)
+  used = block.pictures()
+  if Picture.all.any(it => occurrences(used, it) > occurrences(spare, it)) { return none }
+  spare.retain(picture => not used.has(picture))
+  block
 }
 
 pub fn SavedWall.keep(edit self, board: Board, puzzle: Puzzle) {

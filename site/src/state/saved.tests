@@ -72,6 +72,12 @@ test "damage to one block leaves every other block as it was" (index: WallIndex,
   }
 }
 
+test "a picture that's saved in several places stays in the first" {
+  saved = SavedWall { hung: "fox | moon", floor: ["moon / lemons", "lemons", "lemons"] }
+  (hung, floor) = written(saved.board(exhibits[2].wall.puzzle))
+  expect hung == "fox | moon" and floor == ["lemons"]
+}
+
 test "a saved solution that fills the frame but misses a demand doesn't count" {
   puzzle = exhibits[18].wall.puzzle
   answer = "balloon | (peaks / (dunes | moon))"
