@@ -120,3 +120,14 @@ test "two tabs on one wall share its moves, and a third on another wall disturbs
   third.reload()
   expect gap(third) == "gap 3:1"
 }
+
+// A tab that's frozen, or kept for the Back button, doesn't hear of other tabs' saves.
+test "a move isn't taken back by a save of another wall that the tab hadn't heard of" {
+  tab = open_tab("/?wall=3")
+  move(tab, "Fox", "Hang in the frame")
+  saved = tab.stored(:local, "walls") else panic("nothing was saved")
+  tab.store(:local, "walls", `{"1": {"solution": "fox | cat"}, ` + saved[1..], is_heard: false)
+  move(tab, "Moon", "Dock below the Fox")
+  expect gap(tab) == "gap 1:1" and tab.is_enabled("Undo")
+  expect tab.texts(css(".tally")) == ["1/24"]
+}
