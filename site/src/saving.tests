@@ -1,4 +1,4 @@
-import test_tabs { css, open_blank_tab, open_tab }
+import test_tabs { BrowserTab, css, open_blank_tab, open_tab }
 import ./playing { gap, hang_pair, is_solved, move, on_floor }
 
 with test_tabs
@@ -130,4 +130,39 @@ test "a move isn't taken back by a save of another wall that the tab hadn't hear
   move(tab, "Moon", "Dock below the Fox")
   expect gap(tab) == "gap 1:1" and tab.is_enabled("Undo")
   expect tab.texts(css(".tally")) == ["1/24"]
+}
+
+// What's in the frame and on the floor, and how many pictures are sketched.
+fn seen(tab: BrowserTab) -> (Text, Int, Int) {
+  (gap(tab), on_floor(tab), tab.count(css(".sketch image")))
+}
+
+// Each thing that saves, with what it leaves once the Fox is hung and a second move is undone.
+const saving_steps: List<(List<Text>, (Text, Int, Int))> = [
+  (["Moon", "Dock below the Fox"], ("gap 1:1", 1, 0)),
+  (["Undo"], ("", 3, 0)),
+  (["Redo"], ("gap 6:1", 1, 0)),
+  (["Start over"], ("", 3, 0)),
+  (["Hint"], ("gap 1:2", 2, 1)),
+]
+
+test "whatever is done after an unheard save, the page shows what's saved, and loses no work" {
+  (clicks, outcome) = saving_steps[each(0..saving_steps.size)]
+  is_this_wall = each(false, true)
+  tab = open_tab("/?wall=3")
+  hang_pair(tab, "Fox", "Moon")
+  tab.click("Undo")
+  others: Text = if is_this_wall {
+    `{"3": {"hung": "moon / lemons / fox", "hints": 2}}`
+  } else {
+    `{"1": {"hints": 1}, "3": {"hung": "fox", "floor": ["moon", "lemons"]}}`
+  }
+
+  tab.store(:local, "walls", others, is_heard: false)
+  for target in clicks { tab.click(target) }
+
+  expected = if is_this_wall { (Text("gap 7:6"), 0, 2) } else { outcome }
+  expect seen(tab) == expected
+  tab.reload()
+  expect seen(tab) == expected
 }
