@@ -110,6 +110,29 @@ test "the game goes on when nothing can be saved" {
   expect is_solved(tab)
 }
 
+test "what couldn't be saved is saved with the next move that can be" {
+  tab = open_tab("/")
+  hang_pair(tab, "Fox", "Cat")
+  tab.click("Next wall")
+  tab.set_storage_full(true)
+  move(tab, "Whale", "Hang in the frame")
+  move(tab, "Train", "Dock above the Whale")
+  tab.click("Next wall")
+  tab.set_storage_full(false)
+  move(tab, "Fox", "Hang in the frame")
+  tab.reload()
+  expect tab.texts(css(".tally")) == ["2/24"] and on_floor(tab) == 2
+}
+
+test "an open page mends a save that has become unreadable" {
+  tab = open_tab("/")
+  hang_pair(tab, "Fox", "Cat")
+  tab.store(:local, "walls", "\{", is_heard: each(true, false))
+  tab.click("Start over")
+  tab.reload()
+  expect tab.texts(css(".tally")) == ["1/24"]
+}
+
 test "two tabs on one wall share its moves, and a third on another wall disturbs neither" {
   (first, second, third) = (open_tab("/"), open_tab("/"), open_tab("/?wall=2"))
   move(first, "Fox", "Hang in the frame")

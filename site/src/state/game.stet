@@ -56,6 +56,14 @@ fn catch_up() {
   if here != saved_wall(@id) { open(@id) }
 }
 
+// A tab can miss another's save, so ask this before changing anything. It catches up, and gives
+// false if that has moved the pictures, since the player chose their step by what they saw.
+fn was_up_to_date() -> Bool {
+  shown = @board
+  @progress.read_again()
+  @board == shown
+}
+
 fn saved_wall(wall_id: WallId) -> SavedWall { @progress.value.get(wall_id.key()) else SavedWall {} }
 
 // How the player last solved a wall, if they have.
@@ -80,20 +88,21 @@ pub fn separate(group: [Picture]) { change(it => it.separate(group)) }
 pub fn start_over() { change(it => it = Board(it.pictures)) }
 
 fn change(make_change: fn(edit Board)) {
+  if not was_up_to_date() { return }
   @history.change(edit @board, make_change)
   save()
 }
 
 pub fn undo_move() {
-  if @history.undo(edit @board) { save() }
+  if was_up_to_date() and @history.undo(edit @board) { save() }
 }
 
 pub fn redo_move() {
-  if @history.redo(edit @board) { save() }
+  if was_up_to_date() and @history.redo(edit @board) { save() }
 }
 
 pub fn take_hint() {
-  if not @can_hint { return }
+  if not (was_up_to_date() and @can_hint) { return }
   (key, count) = (@id.key(), max(@hints, 0) + 1)
   @progress.change(walls => walls.get_or_insert(key, SavedWall {}).hints = count)
 }
