@@ -96,3 +96,17 @@ test "a drag that outlasts an undo drops nothing" {
   tab.pointer_up()
   expect on_floor(tab) == 2 and tab.is_enabled("Redo")
 }
+
+test "a group that's undone while it's pressed isn't carried" {
+  tab = open_tab("/?wall=3")
+  move(tab, "Fox", "Hang in the frame")
+  move(tab, "Moon", "Dock above the Lemons")
+  wait(1s)
+  tab.hover("Moon")
+  tab.pointer_down()
+  tab.press("ctrl+z")
+  tab.point_at(css("#stage"), 700.0, 280.0)
+  expect tab.count(css(".copy image")) == 0
+  tab.pointer_up()
+  expect on_floor(tab) == 2 and tab.is_enabled("Redo")
+}
