@@ -110,3 +110,27 @@ test "a group that's undone while it's pressed isn't carried" {
   tab.pointer_up()
   expect on_floor(tab) == 2 and tab.is_enabled("Redo")
 }
+
+test "once the board has changed, a press or a drag from before moves nothing" {
+  set_time_limit(2m)
+  piece = each("Moon", "Clip for the Fox and Goldfish")
+  is_moving = each(false, true)
+  tab = open_tab("/?wall=22")
+  hang_pair(tab, "Fox", "Goldfish")
+  move(tab, "Moon", "Dock above the Balloon")
+  wait(1s)
+  tab.hover(piece)
+  tab.pointer_down()
+  if is_moving { tab.point_at(css("#stage"), 500.0, 200.0) }
+  if each(true, false) {
+    tab.press("ctrl+z")
+  } else {
+    tab.store(:local, "walls", `{"22": {"hung": "fox / moon", "floor": ["fish | balloon"]}}`)
+  }
+
+  saved = tab.stored(:local, "walls")
+  tab.point_at(css("#stage"), 700.0, 280.0)
+  expect tab.count(css(".dot")) == 0
+  tab.pointer_up()
+  expect tab.stored(:local, "walls") == saved
+}
