@@ -4,6 +4,7 @@ import page
 import extra/sortable/dragging
 import ../rules/pictures { Picture }
 import ../scene/geometry { Point }
+import ./game
 import ./hand
 import ./screen
 
@@ -59,4 +60,11 @@ pub fn cancel() {
   @gesture.stop()
   @position = none
   hand.let_go()
+}
+
+// What's held or only pressed was chosen from the board as it was, and may be no group any more.
+task cancel_when_things_change {
+  restart on game.board, screen.stage
+
+  cancel()
 }

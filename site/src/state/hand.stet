@@ -31,12 +31,6 @@ fn after_carrying(take board: Board, group: [Picture], destination: Destination)
   changed
 }
 
-task let_go_when_things_change {
-  restart on game.board, screen.stage
-
-  let_go()
-}
-
 // A picture in the frame moves by itself, but one on the floor brings its whole block.
 pub fn group_of(picture: Picture) -> List<Picture> {
   @scene.on_floor(picture)?.block.pictures() else [picture]
