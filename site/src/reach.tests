@@ -74,3 +74,12 @@ test "a tap on either dot of a thin group on a phone's floor docks on that side"
   tab.tap("Dock {side} of the Lighthouse, Cat and Fox")
   expect (tab.stored(:local, "walls") else "").contains(made)
 }
+
+test "a finger drags a picture below one on the floor of a phone that's on its side" {
+  tab = open_saved("24", SavedWall {}, (844, 390))
+  whale = tab.bounding_box(css("#piece-whale image"))
+  tab.finger_down(css("#piece-fox image"), 10.0, 10.0)
+  tab.finger_move(css("html"), whale.x + whale.width / 2.0, 378.0)
+  tab.finger_up()
+  expect (tab.stored(:local, "walls") else "").contains("whale / fox")
+}
