@@ -1,11 +1,12 @@
 // What a finger really hits on a crowded wall. The tests in scene/ try many more walls, but without
 // a browser.
-import test_tabs { BrowserTab, css }
+import test_tabs { BoundingBox, BrowserTab, css }
 import ./playing { open_saved, windows }
 import ./rules/edges
 import ./rules/notation { block_of }
+import ./rules/pictures { Picture }
 import ./state/saved { SavedWall }
-import ./views/wording { names }
+import ./views/wording { describe, names }
 
 with test_tabs
 
@@ -82,4 +83,34 @@ test "a finger drags a picture below one on the floor of a phone that's on its s
   tab.finger_move(css("html"), whale.x + whale.width / 2.0, 378.0)
   tab.finger_up()
   expect (tab.stored(:local, "walls") else "").contains("whale / fox")
+}
+
+// A finger's middle can't come closer than this to the screen's edge.
+const screen_margin = 8.0
+
+// Slides the finger down from the dot, until that's the one that's aimed at.
+fn can_drag_to(tab: BrowserTab, dot: BoundingBox, name: Str, window_height: Int) -> Bool {
+  (x, y) = (dot.x + dot.width / 2.0, dot.y + dot.height / 2.0)
+  for below in [36.0, 24.0, 12.0, 0.0] {
+    tab.finger_move(css("html"), x, min(y + below, F64(window_height) - screen_margin))
+    if tab.count(css(".aimed")) == 1 and tab.name_of(css(".aimed")) == name { return true }
+  }
+
+  false
+}
+
+test "a finger that stays on the screen can drag a picture to every dot" {
+  set_time_limit(3m)
+  window = (windows + [(568, 320)])[each(0..=windows.size)]
+  tab = open_saved("24", SavedWall { hung: "cat | dunes" }, window)
+  tab.finger_down(css("#piece-fox image"), 10.0, 10.0)
+  tab.finger_move(css("#stage"), 200.0, 200.0)
+  hung = edges.all_edges(block_of("cat | dunes"))
+  floor = [Picture.lemons, :peaks, :whale, :lighthouse].flat_map(
+    picture => edges.outside_edges(:single(picture))
+  )
+  for edge in hung + floor {
+    name = describe(:beside(edge.side, edge.group))
+    expect can_drag_to(tab, tab.bounding_box(name), name, window.1)
+  }
 }
