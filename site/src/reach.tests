@@ -88,10 +88,10 @@ test "a finger drags a picture below one on the floor of a phone that's on its s
 // A finger's middle can't come closer than this to the screen's edge.
 const screen_margin = 8.0
 
-// Slides the finger down from the dot, until that's the one that's aimed at.
+// Slides the finger up toward the dot, until that's the one that's aimed at.
 fn can_drag_to(tab: BrowserTab, dot: BoundingBox, name: Str, window_height: Int) -> Bool {
   (x, y) = (dot.x + dot.width / 2.0, dot.y + dot.height / 2.0)
-  for below in [36.0, 24.0, 12.0, 0.0] {
+  for below in [36.0, 30.0, 24.0, 18.0, 12.0, 6.0, 0.0] {
     tab.finger_move(css("html"), x, min(y + below, F64(window_height) - screen_margin))
     if tab.count(css(".aimed")) == 1 and tab.name_of(css(".aimed")) == name { return true }
   }

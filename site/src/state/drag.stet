@@ -8,8 +8,13 @@ import ./game
 import ./hand
 import ./screen
 
-// A finger hides what's under it, so it carries a piece this many pixels above itself.
-const finger_clearance = 36.0
+const full_clearance = 36.0
+
+// A finger hides what's under it, so it carries a piece this many pixels above itself. That shrinks
+// near the window's bottom, or the lowest dots would be out of reach.
+fn clearance(finger_y: F64) -> F64 {
+  ((F64(Window.size().1) - finger_y) / 2.0).clamp(0.0, full_clearance)
+}
 
 var is_finger = false
 
@@ -44,8 +49,9 @@ fn lift(group: [Picture]) {
 
 fn follow() {
   stage = page.rect("#stage") else return
-  x = @gesture.pointer.x - stage.x
-  y = @gesture.pointer.y - stage.y - if @is_finger { finger_clearance } else { 0.0 }
+  pointer = @gesture.pointer
+  x = pointer.x - stage.x
+  y = pointer.y - stage.y - if @is_finger { clearance(pointer.y) } else { 0.0 }
   point = screen.stage.point_under(x, y, stage.width, stage.height)
   @position = point
   hand.point_at(point, is_dragging: true)
