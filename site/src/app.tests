@@ -85,6 +85,12 @@ test "the page fits a phone, either way up" {
   expect not tab.overflows_horizontally(css("html"))
 }
 
+test "half of a phone's screen has room to play" {
+  tab = open_tab("/?wall=24")
+  tab.resize(390, 380)
+  expect tab.bounding_box(css("#stage .backing")).width > 195.0
+}
+
 test "the placard tells what a move would make, before it's made" {
   tab = open_tab("/?wall=3")
   hang_pair(tab, "Fox", "Moon")
