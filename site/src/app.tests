@@ -91,6 +91,23 @@ test "half of a phone's screen has room to play" {
   expect tab.bounding_box(css("#stage .backing")).width > 195.0
 }
 
+// The sizes are on either side of each one at which the layout changes.
+test "in a window of any shape, the frame has room and nothing is cut off at the side" {
+  tab = open_tab("/?wall=24")
+  for width in [320, 400, 499, 500, 640, 859, 860, 1280] {
+    for height in [256, 380, 479, 480, 620, 900] {
+      tab.resize(width, height)
+      frame = tab.bounding_box(css("#stage .backing"))
+      placard = tab.bounding_box(css("aside"))
+      expect 3.0 * frame.width > F64(min(width, height)) and not frame.overlaps(placard)
+      expect frame.x >= 0.0 and placard.x + placard.width <= F64(width)
+
+      // A finger can't scroll by the stage, so some of the placard has to show.
+      expect placard.y + 20.0 < F64(height)
+    }
+  }
+}
+
 test "the placard tells what a move would make, before it's made" {
   tab = open_tab("/?wall=3")
   hang_pair(tab, "Fox", "Moon")
