@@ -19,8 +19,10 @@ main {
   .beside { padding-block: 0 10px }
 }
 
-@media (width < 860px) and (orientation: portrait) {
+/* Where there's no room beside the stage, the placard goes below it. Its top always shows, since a
+   finger can't scroll by the stage. */
+@media (width < 860px) and (orientation: portrait), (width < 500px) {
   .museum { height: auto; min-height: 100dvh }
-  main { grid-template: min(125vw, max(68dvh, 320px)) 1fr / minmax(0, 1fr); padding: 0 }
+  main { grid-template: min(125vw, max(68dvh, 320px), 100dvh - 72px) 1fr / minmax(0, 1fr); padding: 0 }
   .beside { position: relative; padding: 0 10px 10px; background: var(--boards) }
 }

@@ -63,6 +63,6 @@ footer { display: flex; gap: 4px; margin: 0 -8px -10px; padding-top: 8px; border
   ul { gap: 7px }
 }
 
-@media (width < 860px) and (orientation: portrait) {
+@media (width < 860px) and (orientation: portrait), (width < 500px) {
   aside { max-height: none; overflow: visible }
 }
