@@ -19,6 +19,14 @@ test "hints sketch the largest pictures first, last through a reload, and go whe
   expect is_solved(tab) and tab.count(css(".sketch")) == 0
 }
 
+test "H that's held down takes one hint" {
+  tab = open_tab("/?wall=24")
+  tab.key_down("h")
+  for _ in 0..5 { tab.key_repeat("h") }
+
+  expect tab.count(css(".sketch image")) == 1
+}
+
 test "the help's sums are right" {
   tab = open_tab("/")
   tab.click("How to play")
