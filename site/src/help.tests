@@ -27,6 +27,19 @@ test "H that's held down takes one hint" {
   expect tab.count(css(".sketch image")) == 1
 }
 
+test "one press of a key takes one hint, whichever key it is and however long it's held" {
+  (target, key) = each(("Cat", "h"), ("Hint", "h"), ("Hint", "enter"), ("Hint", "space"))
+  tab = open_tab("/?wall=24")
+  tab.focus(target)
+  for presses in 1..=2 {
+    tab.key_down(key)
+    for _ in 0..3 { tab.key_repeat(key) }
+
+    tab.key_up(key)
+    expect tab.count(css(".sketch image")) == presses
+  }
+}
+
 test "the help's sums are right" {
   tab = open_tab("/")
   tab.click("How to play")
