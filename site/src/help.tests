@@ -1,4 +1,4 @@
-import test_tabs { css, open_tab, role }
+import test_tabs { css, open_tab, role, wait }
 import ./playing { hang_pair, is_solved, move }
 
 with test_tabs
@@ -33,7 +33,10 @@ test "one press of a key takes one hint, whichever key it is and however long it
   tab.focus(target)
   for presses in 1..=2 {
     tab.key_down(key)
-    for _ in 0..3 { tab.key_repeat(key) }
+    for _ in 0..3 {
+      wait(40ms)
+      tab.key_repeat(key)
+    }
 
     tab.key_up(key)
     expect tab.count(css(".sketch image")) == presses

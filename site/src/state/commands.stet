@@ -37,6 +37,6 @@ pub fn press(key: KeyEvent) {
     :take_apart => hand.take_apart()
     :undo => game.undo_move()
     :redo => game.redo_move()
-    :hint => game.take_hint()
+    :hint => if not key.repeat { game.take_hint() }
   }
 }
