@@ -17,6 +17,18 @@ test "moves and starting over can be undone and redone" {
   expect is_solved(tab)
 }
 
+test "putting a picture back where it was costs no Redo" {
+  tab = open_tab("/?wall=3")
+  hang_pair(tab, "Fox", "Moon")
+  move(tab, "Lemons", "Dock right of the Fox and Moon")
+  tab.click("Start over")
+  tab.click("Undo")
+  move(tab, "Fox", "Dock left of the Moon and Lemons")
+  expect tab.is_enabled("Redo")
+  tab.click("Undo")
+  expect on_floor(tab) == 1
+}
+
 test "Undo with a picture in hand lets go of it" {
   tab = open_tab("/")
   move(tab, "Fox", "Hang in the frame")
