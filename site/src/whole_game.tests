@@ -1,11 +1,13 @@
 import test_tabs { BrowserTab, css, open_blank_tab, open_tab, wait }
-import ./playing { is_solved, move }
+import ./playing { is_solved, move, open_saved, windows }
 import ./rules/block { Block }
 import ./rules/edges
 import ./rules/edits
 import ./rules/museum { exhibits }
-import ./rules/notation { write }
-import ./views/wording { describe }
+import ./rules/notation { block_of, write }
+import ./rules/pictures { Picture }
+import ./state/saved { SavedWall }
+import ./views/wording { describe, names }
 
 with test_tabs
 
@@ -14,14 +16,19 @@ fn play(tab: BrowserTab, answer: Block) {
   pictures = answer.pictures()
   move(tab, pictures[0].title, "Hang in the frame")
   for count in 1..pictures.size {
-    (hung, wanted) = (first_few(answer, count), write(first_few(answer, count + 1)))
-    edge = edges.all_edges(hung).first_where(edge => {
-      docked = edits.dock(hung, :single(pictures[count]), edge.side, edge.group)
-      docked.map(block => write(block)) == wanted
-    }) else panic("no dot leads to the answer")
-
-    move(tab, pictures[count].title, describe(:beside(edge.side, edge.group)))
+    move(tab, pictures[count].title, dot_for([pictures[count]], first_few(answer, count + 1)))
   }
+}
+
+// The dot that docks a group with the rest of a block, so as to make that block.
+fn dot_for(group: [Picture], wanted: Block) -> Text {
+  piece = edits.only(wanted, group) else panic("the group is in the block")
+  rest = edits.without(wanted, group) else panic("the group isn't all of the block")
+  edge = edges.all_edges(rest).first_where(edge => {
+    edits.dock(rest, piece, edge.side, edge.group).map(block => write(block)) == write(wanted)
+  }) else panic("no dot leads to the block")
+
+  describe(:beside(edge.side, edge.group))
 }
 
 fn first_few(block: Block, count: Int) -> Block {
@@ -36,6 +43,22 @@ test "every wall can be played to its end" {
     play(tab, exhibit.wall.answer)
     expect is_solved(tab) and tab.texts(css(".tally")) == ["{index + 1}/24"]
     tab.click("Next wall")
+  }
+}
+
+test "a picture or a group that's put back where it was leaves nothing to undo" {
+  set_time_limit(2m)
+  hung: Text = each("fox | moon | fish | train", "(fox / moon / fish) | train | balloon")
+  tab = open_saved("22", SavedWall { hung }, windows[0])
+  block = block_of(hung)
+  for picture in block.pictures() {
+    move(tab, picture.title, dot_for([picture], block))
+    expect tab.is_disabled("Undo")
+  }
+
+  for seam in edges.seams(block) {
+    move(tab, "Clip for {names(seam.pictures())}", dot_for(seam.pictures(), block))
+    expect tab.is_disabled("Undo")
   }
 }
 
