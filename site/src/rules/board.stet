@@ -3,6 +3,7 @@ import ./block { Block, copies }
 import ./edits { Side, copies_if_any }
 import ./move_lemmas { Merge, is_block_of, merge_docks, taking_down }
 import ./moves { blocks_with, can_dock, can_lift, is_hung, is_just, is_on_floor, lies }
+import ./notation { write }
 import ./pictures { Picture, Selection, occurrences }
 import ./sides { first_of, has }
 
@@ -115,6 +116,12 @@ pub fn Board.carry(edit self, group: [Picture], destination: Destination) {
     }
     :floor | :instead_of(_) => {}
   }
+}
+
+// A row that's joined in another order is the same row to a player, though it's not an equal block.
+pub fn Board.looks_like(self, other: Board) -> Bool {
+  @hung.map(block => write(block)) == other.hung.map(block => write(block))
+    and @floor.map(block => write(block)) == other.floor.map(block => write(block))
 }
 
 // The block that one of this wall's groups is in, on the floor or else in the frame.

@@ -89,7 +89,9 @@ pub fn start_over() { change(it => it = Board(it.pictures)) }
 
 fn change(make_change: fn(edit Board)) {
   if not was_up_to_date() { return }
-  @history.change(edit @board, make_change)
+  var changed = @board
+  make_change(edit changed)
+  if not changed.looks_like(@board) { @history.record(replace(edit @board, changed)) }
   save()
 }
 
