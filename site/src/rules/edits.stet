@@ -120,6 +120,11 @@ fn substitute(block: Block, group: [Picture], replacement: Block) -> Block? {
 }
 
 pub fn partner(picture: Picture, a: Picture, b: Picture) -> Picture {
+  // The claims on swapping call this too, so they'd all hold if it exchanged nothing.
+  claim if picture == a { result == b }
+  claim if picture == b { result == a }
+  claim if picture != a and picture != b { result == picture }
+
   if picture == a { b } else if picture == b { a } else { picture }
 }
 

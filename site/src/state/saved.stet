@@ -73,6 +73,9 @@ fn build(text: Str, edit spare: List<Picture>) -> Block? {
 pub fn SavedWall.keep(edit self, board: Board, puzzle: Puzzle) {
   // Only another solution replaces a solution.
   claim (board.hung is some(block) and puzzle.is_solved_by(block)) or @solution == old @solution
+  claim if board.hung is some(block) and puzzle.is_solved_by(block) {
+    @solution == notation.write(block)
+  }
 
   @hung = board.hung.map(block => notation.write(block)) else ""
   @floor = board.floor.map(block => notation.write(block))
@@ -86,6 +89,9 @@ pub fn SavedWall.keep(edit self, board: Board, puzzle: Puzzle) {
 
 pub fn SavedWall.solved_with(self, puzzle: Puzzle) -> Block? {
   claim if result is some(block) { puzzle.is_solved_by(block) }
+  claim if notation.read(@solution) is some(block) and puzzle.is_solved_by(block) {
+    result == block
+  }
 
   block = try notation.read(@solution)
   if puzzle.is_solved_by(block) { block } else { none }
