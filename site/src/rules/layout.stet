@@ -53,7 +53,17 @@ spec fn Layout.rect(self) -> Rect { Rect { left: 0, top: 0, right: @width, botto
 
 spec fn Layout.shows(self, block: Block) -> Bool { fills(block, @tiles, @rect()) }
 
+// Each picture's width plus its height, all multiplied together. museum.tests checks that this stays
+// far from overflow on every wall.
+spec fn size_limit(block: Block) -> Int {
+  match block {
+    :single(picture) => picture.width + picture.height
+    :pair(_, first, second) => size_limit(first) * size_limit(second)
+  }
+}
+
 pub fn lay_out(block: Block) -> Layout {
+  claim result.width + result.height <= size_limit(block)
   claim result.shows(block)
   claim has_shape(block, result.width, result.height)
   claim every picture: Picture { showing(result.tiles, picture) == copies(block, picture) }
@@ -72,6 +82,7 @@ pub fn lay_out(block: Block) -> Layout {
 }
 
 fn side_by_side(left: Layout, right: Layout) -> Layout {
+  claim result.width + result.height <= (left.width + left.height) * (right.width + right.height)
   claim every a: Block {
     every b: Block {
       if left.shows(a) and right.shows(b) { result.shows(:pair(:row, a, b)) }
@@ -87,6 +98,7 @@ fn side_by_side(left: Layout, right: Layout) -> Layout {
 }
 
 fn stacked(upper: Layout, lower: Layout) -> Layout {
+  claim result.width + result.height <= (upper.width + upper.height) * (lower.width + lower.height)
   claim every a: Block {
     every b: Block {
       if upper.shows(a) and lower.shows(b) { result.shows(:pair(:column, a, b)) }

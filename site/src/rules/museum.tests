@@ -1,6 +1,7 @@
 import random
 import ./layout { lay_out }
-import ./surprise { dock_at_random }
+import ./pictures { Picture }
+import ./surprise { Scale, dock_at_random }
 
 test "each wall has the frame that it was designed for" {
   frames = exhibits.map(it => it.wall.puzzle.frame.text()).chunks(6).map(room => room.join(" "))
@@ -39,4 +40,12 @@ test "hints begin with the largest picture" {
   expect wall.hinted(0).is_empty()
   expect wall.hinted(2) == [:lighthouse, :balloon]
   expect wall.hinted(9) == [:lighthouse, :balloon, :dunes]
+}
+
+// By the claim on `lay_out`, no length then passes 7^10. The rules multiply two lengths at most,
+// and that by a number under 100, which still fits an Int.
+test "no wall is large enough to overflow" {
+  expect Picture.all.all(picture => picture.width + picture.height <= 7)
+  expect exhibits.all(it => it.wall.puzzle.pictures.size <= 10)
+  expect Scale.all.all(scale => scale.picture_count <= 10)
 }
