@@ -12,6 +12,20 @@ been tried only in Chromium.
     stet test --thorough --scripts    # runs the tests, some of them in Chromium
     stet release                      # writes a static site to site/dist
 
+## Questions for the owner
+
+- **Should pinwheels count?** The brief accepts "any arrangement", but docking makes only blocks
+  with a straight seam right across. Wall 22 has an answer that can't be built: in a frame of 9 by 6,
+  Fox (3×3), Goldfish (6×4), Train and Lighthouse (7×2) and Balloon (2×3) go clockwise round the
+  Moon (1×1). Allowing it would take a new kind of move and of block.
+- **Should a seam that lines up by chance be one to dock along?** Where four pictures meet at a
+  point, they're two rows or two columns according to how they were docked. Those look alike, but
+  offer other dots and clips. Every block can still be built, in another order.
+- **Should a save that's cut short be salvaged?** Today the player starts again with no solutions,
+  and isn't told. A browser writes a save whole, so this should take an edit by hand.
+- **Should the catalog list unfinished surprises and past daily walls?** They're saved, but only
+  their address or the browser's history leads back to them.
+
 ## How to play
 
 - **Dock.** Drag a picture to a dot, or click one and then the other. A gold outline shows which
@@ -21,7 +35,8 @@ been tried only in Chromium.
 - **Small pictures.** A clip that would cover a picture's middle moves aside, and hangs from its
   seam by a cord. A picture that's too small to hit gets a tag on a cord, which carries it.
 - **Swap.** Drop a picture on the middle of one that's in the frame.
-- **Mind the gap.** It's labeled with its own shape, which is the shape that you still need.
+- **Mind the gap.** Unless it's very thin, it's labeled with its own shape, which is the shape that
+  you still need.
 - **Demands.** A picture with a crown has to be the largest. Two with linked rings have to touch.
 - **Keys.** Tab and Enter pick up, the arrows aim, Enter docks and Escape puts back. "How to play"
   lists the rest.
@@ -37,6 +52,8 @@ The brief leaves some things open, and these are the choices that were made.
 - Pictures can't be turned.
 - A piece docks along the whole side of a picture, or of a run of neighbors in a row or a column.
   So a pinwheel, which has no straight seam right across it, can't be built. No wall needs one.
+- Putting a piece back where it was is no move, and leaves Undo and Redo as they were.
+- If another tab has moved this wall's pictures, its board wins over a step that was begun here.
 - A wall's address always means the same wall, since links and saves hold nothing else.
 - A damaged field in a save costs only that field, and a damaged block's pictures go back to the
   floor. A save that isn't a JSON object at all counts as empty, and its text is set aside under
@@ -51,6 +68,7 @@ Layout:
 - It's laid out as it was docked. A row's parts run from left to right at one height, a column's
   from top to bottom at one width, and each picture fills its place at its own shape.
 - Widths add in a row, and heights in a column. No other way of drawing the block has another shape.
+- Its width and height add up to no more than its pictures' own such sums, multiplied together.
 
 Moves:
 
@@ -70,33 +88,38 @@ The judge:
   proportions, and meets every demand. So a near miss never counts, and every block that fits does.
 - A demand counts as met exactly when its picture is largest, or its two touch, as defined above.
 - The gap's shape is exact: docking a piece of that shape there would give the frame's proportions.
-- A saved solution counts only if it solves its wall. Saving an unsolved board leaves that wall's
-  solution as it was. Reading and writing the saved text are only tested.
+- A saved solution counts if and only if it reads as a block that solves its wall. Saving a solved
+  board records its block, and saving an unsolved one leaves that wall's solution as it was. Reading
+  and writing the saved text are only tested.
 
 The proofs stop at the whole numbers in src/rules/, so none says what's drawn, or which move a
 click means. They're about calls that return. Arithmetic that overflowed would stop with an error
-and not give a wrong answer. That no wall is large enough for that isn't proved.
+and not give a wrong answer. The bound on a layout's size leaves room for ten pictures, by a sum
+that's done by hand, and a test checks that no wall has more.
 
 ### What's checked at run time
 
 Every wall has an answer, because it's built round one, which the judge checks each time that a wall
-is made.
+is made. A board that's read from a save is checked to have each picture once.
 
 ### What's only tested
 
-- That the dots offer every way to dock a picture or a group, once each, and that each dot docks on
-  the side that it marks. This is tried on random boards.
+- That the frame's dots offer every way to dock a picture or a group, once each, and that each dot
+  docks on the side that it marks. This is tried on random boards. A block on the floor has dots
+  only on its outside.
 - That no picture is stretched or cropped on the screen. Chromium measures finished and unfinished
   blocks, the gap, groups on the floor, a drag and the small copies, on a desktop and on a phone
   either way up. test/artwork.stet checks each picture file's shape.
 - That every picture, clip, tag and dot can be hit. This is worked out for random boards on all 24
-  walls, and a few crowded ones are tapped in Chromium.
+  walls, and a few crowded ones are tapped in Chromium. On one board, a finger drags to each docking
+  dot.
+- That the frame has room, in windows from 320 by 256 pixels up.
 - That an address keeps its wall. The 24 numbered walls, 200 surprises of each size and a year of
   daily walls are pinned.
 - That making a surprise wall comes to an end, and that the placard's ticks agree with the judge.
-- That any board reads back as it was saved, and that damage costs no other field or wall.
-- Dragging, touch, keys, undo, hints and addresses, with two tabs too. All 24 walls are played to
-  their end in Chromium.
+- That any board reads back as it was saved, and that damage costs no other block, field or wall.
+- Dragging, touch, keys, undo, hints and addresses, with two tabs too, even where one misses the
+  other's save. All 24 walls are played to their end in Chromium.
 
 Nothing tests how the sounds sound, or the animations.
 
