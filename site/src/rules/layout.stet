@@ -53,8 +53,8 @@ spec fn Layout.rect(self) -> Rect { Rect { left: 0, top: 0, right: @width, botto
 
 spec fn Layout.shows(self, block: Block) -> Bool { fills(block, @tiles, @rect()) }
 
-// Each picture's width plus its height, all multiplied together. museum.tests checks that this stays
-// far from overflow on every wall.
+// Each picture's width plus its height, all multiplied together. museum.tests checks that this
+// stays far from overflow on every wall.
 spec fn size_limit(block: Block) -> Int {
   match block {
     :single(picture) => picture.width + picture.height
