@@ -52,6 +52,9 @@ The brief leaves some things open, and these are the choices that were made.
 - Pictures can't be turned.
 - A piece docks along the whole side of a picture, or of a run of neighbors in a row or a column.
   So a pinwheel, which has no straight seam right across it, can't be built. No wall needs one.
+- After a picture's name, a screen reader is told its shape and where the stage shows it, as in
+  "3 by 1, on the floor with the Moon, in a group of 4 by 1". What's in hand is shown on the floor,
+  and is told so. A clip or a tag tells the shape of what it carries.
 - Putting a piece back where it was is no move, and leaves Undo and Redo as they were.
 - If another tab has moved this wall's pictures, its board wins over a step that was begun here.
 - A wall's address always means the same wall, since links and saves hold nothing else.
@@ -113,6 +116,9 @@ is made. A board that's read from a save is checked to have each picture once.
 - That every picture, clip, tag and dot can be hit. This is worked out for random boards on all 24
   walls, and a few crowded ones are tapped in Chromium. On one board, a finger drags to each docking
   dot.
+- That what a screen reader is told of a picture, a clip or a tag is what Chromium draws. This is
+  tried on a random board of each wall, through a move, Undo and Redo. The tests read each
+  `aria-description`, and no real screen reader has been tried.
 - That the frame has room, in windows from 320 by 256 pixels up.
 - That an address keeps its wall. The 24 numbered walls, 200 surprises of each size and a year of
   daily walls are pinned.

@@ -6,16 +6,17 @@ import ../state/drag
 import ../state/hand
 import ./box { Box }
 import ./tag { Tag }
-import ./wording { names }
+import ./wording { describe_hung, names }
 
 // A brass clip picks up both of the parts that it joins, and a tag picks up its own small picture.
 // One that had to move aside hangs by a cord.
 pub view HandleView(handle: Handle, hung: Placed) {
   (group, at) = (handle.group, handle.at)
+  shape = hung.shape_of(group)
 
   <g class="fitting">
     <Box class="reach" area={hung.area_of(group)}/>
-    <Tag class="reach-shape" text={hung.shape_of(group).text()} at={at.moved(0.0, -28.0)}/>
+    <Tag class="reach-shape" text={shape.text()} at={at.moved(0.0, -28.0)}/>
     if at != handle.anchor {
       <line class="cord" x1={handle.anchor.x} y1={handle.anchor.y} x2={at.x} y2={at.y}/>
     }
@@ -24,6 +25,7 @@ pub view HandleView(handle: Handle, hung: Placed) {
       role="button"
       tabindex="0"
       aria-label="{if handle.kind is :clip(_) { "Clip" } else { "Tag" }} for {names(group)}"
+      aria-description={describe_hung(shape)}
       transform="translate({at.x} {at.y})"
       on.pointerdown={drag.begin(group, event)}
       on.click={

@@ -11,6 +11,7 @@ import ./artwork { Artwork }
 import ./badge { Badge }
 import ./box { Box }
 import ./tag { Tag, tag_width }
+import ./wording { describe_picture }
 
 pub view Piece(sprite: Sprite) {
   picture = sprite.picture
@@ -23,6 +24,7 @@ pub view Piece(sprite: Sprite) {
     role="button"
     tabindex="0"
     aria-label={picture.title}
+    aria-description={describe_picture(picture, hand.scene)}
     aria-pressed={hand.held.has(picture)}
     on.pointerdown={drag.begin(hand.group_of(picture), event)}
     on.click={choose(picture, event)}

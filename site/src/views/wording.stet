@@ -2,6 +2,8 @@
 import ../rules/board { Destination }
 import ../rules/edits { Side }
 import ../rules/pictures { Picture }
+import ../rules/ratio { Ratio }
+import ../scene/scene { Scene }
 
 // Such as "the Fox, Moon and Cat".
 pub fn names(group: [Picture]) -> Text {
@@ -11,6 +13,20 @@ pub fn names(group: [Picture]) -> Text {
     [only] => "the {only}"
     else => "the {titles[..titles.size - 1].join(", ")} and {titles[titles.size - 1]}"
   }
+}
+
+// A screen reader may take "3:2" for a time of day.
+fn spoken(shape: Ratio) -> Text { "{shape.width} by {shape.height}" }
+
+pub fn describe_hung(shape: Ratio) -> Text { "{spoken(shape)}, in the frame" }
+
+// What the stage shows of a picture, for someone who can't see it.
+pub fn describe_picture(picture: Picture, scene: Scene) -> Text {
+  placed = scene.on_floor(picture) else return describe_hung(picture.shape())
+  shape = spoken(picture.shape())
+  others = placed.block.pictures().filter(other => other != picture)
+  if others.is_empty() { return "{shape}, alone on the floor" }
+  "{shape}, on the floor with {names(others)}, in a group of {spoken(placed.shape)}"
 }
 
 table preposition(side: Side) -> Str {
