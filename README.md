@@ -12,20 +12,6 @@ been tried only in Chromium.
     stet test --thorough --scripts    # runs the tests, some of them in Chromium
     stet release                      # writes a static site to site/dist
 
-## Questions for the owner
-
-- **Should pinwheels count?** The brief accepts "any arrangement", but docking makes only blocks
-  with a straight seam right across. Wall 22 has an answer that can't be built: in a frame of 9 by 6,
-  Fox (3×3), Goldfish (6×4), Train and Lighthouse (7×2) and Balloon (2×3) go clockwise round the
-  Moon (1×1). Allowing it would take a new kind of move and of block.
-- **Should a seam that lines up by chance be one to dock along?** Where four pictures meet at a
-  point, they're two rows or two columns according to how they were docked. Those look alike, but
-  offer other dots and clips. Every block can still be built, in another order.
-- **Should a save that's cut short be salvaged?** Today the player starts again with no solutions,
-  and isn't told. A browser writes a save whole, so this should take an edit by hand.
-- **Should the catalog list unfinished surprises and past daily walls?** They're saved, but only
-  their address or the browser's history leads back to them.
-
 ## How to play
 
 - **Dock.** Drag a picture to a dot, or click one and then the other. A gold outline shows which
@@ -51,7 +37,10 @@ The brief leaves some things open, and these are the choices that were made.
 - Touching means sharing some length of edge. A corner isn't enough.
 - Pictures can't be turned.
 - A piece docks along the whole side of a picture, or of a run of neighbors in a row or a column.
-  So a pinwheel, which has no straight seam right across it, can't be built. No wall needs one.
+- An arrangement is whatever docking can build. So a pinwheel, which has no straight seam right
+  across it, doesn't count. No wall needs one.
+- Where four pictures meet at a point, the dots and clips follow how they were docked, as two rows
+  or as two columns.
 - After a picture's name, a screen reader is told its shape and where the stage shows it, as in
   "3 by 1, on the floor with the Moon, in a group of 4 by 1". What's in hand is shown on the floor,
   and is told so. A clip or a tag tells the shape of what it carries.
@@ -59,8 +48,15 @@ The brief leaves some things open, and these are the choices that were made.
 - If another tab has moved this wall's pictures, its board wins over a step that was begun here.
 - A wall's address always means the same wall, since links and saves hold nothing else.
 - A damaged field in a save costs only that field, and a damaged block's pictures go back to the
-  floor. A save that isn't a JSON object at all counts as empty, and its text is set aside under
-  the key "walls.unread".
+  floor. A save that's cut short, or otherwise isn't a JSON object, isn't salvaged. It counts as
+  empty, and its text is set aside under the key "walls.unread".
+- Under "Unfinished", the catalog lists each surprise, and each daily wall but today's, that's begun
+  and has never been solved. Begun means that it now has a picture in the frame or a group on the
+  floor, so a hint isn't enough. Today is the player's own date as the catalog opens.
+- Daily walls are listed first, the latest date first. Then come the small, medium and large
+  surprises, each by rising number. A saved entry that names no wall is passed over, and so is one
+  such as "small-07", which isn't the key that its wall is saved under.
+- Opening the catalog changes nothing that's saved. Its count is of the 24 numbered walls.
 
 ### What's proved
 
