@@ -118,6 +118,11 @@ pub fn Board.carry(edit self, group: [Picture], destination: Destination) {
   }
 }
 
+// There's a picture in the frame, or a group on the floor.
+pub fn Board.is_begun(self) -> Bool {
+  @hung is not none or @floor.any(block => block is :pair(_, _, _))
+}
+
 // A row that's joined in another order is the same row to a player, though it's not an equal block.
 pub fn Board.looks_like(self, other: Board) -> Bool {
   @hung.map(block => write(block)) == other.hung.map(block => write(block))

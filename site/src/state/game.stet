@@ -24,7 +24,7 @@ pub var board = saved_wall(@id).board(@wall.puzzle)
 var history = undo.History<Board>.new()
 
 pub live is_solved = @board.hung is some(block) and @wall.puzzle.is_solved_by(block)
-pub live is_untouched = @board.floor.size == @board.pictures.size and @board.hung is none
+pub live is_untouched = not @board.is_begun()
 pub live hints = saved_wall(@id).hints
 
 // The last picture's place is plain once the others are shown.

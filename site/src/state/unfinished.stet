@@ -1,0 +1,53 @@
+// The walls that were left half done, and that the catalog has no other entry for.
+import ../rules/puzzle { Puzzle }
+import ../rules/wall_id { WallId }
+import ./saved { SavedWall }
+
+pub fn unfinished(walls: Map<Text, SavedWall>, today: WallId) -> List<WallId> {
+  claim every id: WallId {
+    result.has(id)
+      == (id is not :numbered(_)
+        and id != today
+        and WallId.parse(id.key()) == id
+        and walls.get(id.key()) is some(saved)
+        and is_unfinished(saved, id.wall().puzzle))
+  }
+
+  claim every id in result { result.count_of(id) == 1 }
+  claim every at in 1..result.size { is_in_order(result[at - 1], result[at]) }
+
+  var found = List<WallId>()
+  for key, saved in walls {
+    id = WallId.parse(key) else continue
+
+    // "small-07" reads as a wall, but that wall would open with what's under "small-7".
+    if id.key() != key or id is :numbered(_) or id == today { continue }
+    if is_unfinished(saved, id.wall().puzzle) { found.push(id) }
+  }
+
+  found.sorted_by(id => rank(id))
+}
+
+// A full frame counts as solved even if the record of its solution was damaged.
+fn is_unfinished(saved: SavedWall, puzzle: Puzzle) -> Bool {
+  board = saved.board(puzzle)
+  is_solved = board.hung is some(block) and puzzle.is_solved_by(block)
+  board.is_begun() and not is_solved and saved.solved_with(puzzle) is none
+}
+
+table rank(id: WallId) -> (Int, Int) {
+  :numbered(number)      => (0, number)
+  :daily(date)           => (1, -date.day_number())
+  :surprise(scale, seed) => (2 + Int(scale), seed)
+}
+
+spec fn is_in_order(first: WallId, next: WallId) -> Bool {
+  match (first, next) {
+    (:daily(later), :daily(earlier)) => later.day_number() >= earlier.day_number()
+    (:daily(_), :surprise(_, _)) => true
+    (:surprise(scale, seed), :surprise(next_scale, next_seed)) => {
+      scale.picture_count < next_scale.picture_count or (scale == next_scale and seed <= next_seed)
+    }
+    else => false
+  }
+}
