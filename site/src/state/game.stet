@@ -8,6 +8,7 @@ import ../rules/museum { exhibits }
 import ../rules/pictures { Picture }
 import ../rules/wall_id { WallId }
 import ./saved { SavedWall, read_walls }
+import ./unfinished { unfinished }
 
 live progress = storage.slot(
   "walls",
@@ -78,6 +79,8 @@ pub fn first_unsolved() -> WallId? {
 
   none
 }
+
+pub fn unfinished_walls(today: WallId) -> List<WallId> { unfinished(@progress.value, today) }
 
 pub fn carry(group: [Picture], destination: Destination) {
   change(it => it.carry(group, destination))

@@ -19,6 +19,7 @@ h3 small { font-size: 0.9rem; font-style: italic; color: #fbf5e6c0 }
   text-align: center;
   text-decoration: none;
   white-space: normal;
+  overflow-wrap: anywhere;
 }
 .entry:hover { background: #ffffff1c }
 .entry[aria-current] { background: #ffffff26 }

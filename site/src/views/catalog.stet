@@ -12,6 +12,7 @@ import ./titles
 
 pub view Catalog(on.close) {
   var today = travel.today()
+  live unfinished = game.unfinished_walls(@today)
 
   <dialog.Dialog class="catalog light" aria-label="All walls" on.close={on.close()}>
     <DialogHeader on.close={on.close()}>"All walls"</DialogHeader>
@@ -23,7 +24,7 @@ pub view Catalog(on.close) {
         <h3>{room.title} <small>{room.summary}</small></h3>
         <div class="walls">
           for index, exhibit in exhibits if exhibit.room == room key index {
-            <Entry id={:numbered(index + 1)} on.choose={on.close()}/>
+            <Entry id={:numbered(index + 1)} name={exhibit.title} on.choose={on.close()}/>
           }
         </div>
       </section>
@@ -31,7 +32,7 @@ pub view Catalog(on.close) {
     <section data-room="annex">
       <h3>"The Annex" <small>"New walls, for as long as you like"</small></h3>
       <div class="walls">
-        <Entry id={@today} on.choose={on.close()}/>
+        <Entry id={@today} name={titles.title(@today)} on.choose={on.close()}/>
         for scale in Scale.all {
           <button
             class="plain entry surprise"
@@ -46,21 +47,31 @@ pub view Catalog(on.close) {
         }
       </div>
     </section>
+    if not @unfinished.is_empty() {
+      <section class="unfinished" data-room="annex">
+        <h3>"Unfinished"</h3>
+        <div class="walls">
+          for id in @unfinished key id.key() {
+            <Entry id={id} name={titles.own_name(id)} on.choose={on.close()}/>
+          }
+        </div>
+      </section>
+    }
   </dialog.Dialog>
 }
 
-view Entry(id: WallId, on.choose) {
+view Entry(id: WallId, name: Str, on.choose) {
   live solution = game.solution(id)
   live frame = id.wall().puzzle.frame
 
   <a
     class="entry"
     href={travel.address(id)}
-    aria-label="{titles.title(id)}{if @solution is none { "" } else { ", solved" }}"
+    aria-label="{name}{if @solution is none { "" } else { ", solved" }}"
     aria-current={if id == game.id { "page" }}
     on.click={on.choose()}
   >
     <Miniature aria-hidden="true" shape={@frame} block={@solution}/>
-    {titles.title(id)}
+    {name}
   </a>
 }

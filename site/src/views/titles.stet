@@ -19,6 +19,15 @@ pub fn subtitle(id: WallId) -> Text {
   }
 }
 
+// All daily walls have one title, and so do all surprises. This tells them apart.
+pub fn own_name(id: WallId) -> Text {
+  match id {
+    :numbered(_) => title(id)
+    :daily(date) => locale.date(date)
+    :surprise(scale, seed) => "A {scale.name} surprise, No. {seed}"
+  }
+}
+
 // Chooses the color of the paint.
 pub fn room_name(id: WallId) -> Str {
   if id is :numbered(number) { exhibits[number - 1].room.name } else { "annex" }
