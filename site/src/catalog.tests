@@ -96,6 +96,40 @@ test "an older save is listed without its nonsense, and is left as it was" {
   expect tab.stored(:local, "walls") == saved and tab.stored_keys(:local) == ["walls"]
 }
 
+test "the list follows another tab's moves while it's open" {
+  (tab, other) = (open_tab("/"), open_tab("/?wall=small-7"))
+  tab.click("All walls")
+  move(other, "Moon", "Hang in the frame")
+  expect tab.name_of(entries) == "A small surprise, No. 7"
+  other.click("Start over")
+  expect tab.count(entries) == 0
+}
+
+// A tab that's frozen, or kept for the Back button, doesn't hear of other tabs' saves.
+test "the list has what another tab saved unheard, and leaves that as it was" {
+  tab = open_tab("/?wall=small-7")
+  move(tab, "Moon", "Hang in the frame")
+  saved = `{"small-7": {"hints": 1}, "large-4821": {"hung": "whale"}}`
+  tab.store(:local, "walls", saved, is_heard: false)
+  expect listed(tab) == ["large-4821"] and tab.stored(:local, "walls") == saved
+}
+
+test "opening the catalog neither mends nor sets aside a damaged save" {
+  damaged = each(`{"small-7": {"hung": "moon", "floor": 7}}`, `{"small-7": {"hu`)
+  tab = open_tab("/?wall=small-7")
+  move(tab, "Moon", "Hang in the frame")
+  tab.store(:local, "walls", damaged, is_heard: each(true, false))
+  expect listed(tab) == ["small-7"]
+  expect tab.stored(:local, "walls") == damaged and tab.stored_keys(:local) == ["walls"]
+}
+
+test "a wall that couldn't be saved is listed for as long as the page is open" {
+  tab = open_tab("/?wall=small-7")
+  tab.set_storage_full(true)
+  move(tab, "Moon", "Hang in the frame")
+  expect listed(tab) == ["small-7"] and on_floor(tab) == 3
+}
+
 fn open_catalog_on_a_phone(begun: [Text]) -> BrowserTab {
   var walls = Map<Text, SavedWall>()
   for key in begun {

@@ -57,11 +57,14 @@ fn catch_up() {
   if here != saved_wall(@id) { open(@id) }
 }
 
-// A tab can miss another's save, so ask this before changing anything. It catches up, and gives
-// false if that has moved the pictures, since the player chose their step by what they saw.
+// A tab can miss another's save, and this catches up with it.
+pub fn read_again() { @progress.read_again() }
+
+// Ask this before changing anything. It gives false if catching up has moved the pictures, since
+// the player chose their step by what they saw.
 fn was_up_to_date() -> Bool {
   shown = @board
-  @progress.read_again()
+  read_again()
   @board == shown
 }
 

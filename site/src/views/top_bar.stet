@@ -1,5 +1,6 @@
 import icons { Icon }
 import ../rules/museum { exhibits }
+import ../state/game
 import ../state/sound
 import ../state/travel
 import ./catalog { Catalog }
@@ -9,9 +10,14 @@ pub view TopBar() {
   var shows_catalog = false
   var shows_help = false
 
+  fn open_catalog() {
+    game.read_again()
+    @shows_catalog = true
+  }
+
   <header>
     <h1>"A Wall Without Gaps"</h1>
-    <button class="ghost" aria-label="All walls" on.click={@shows_catalog = true}>
+    <button class="ghost" aria-label="All walls" on.click={open_catalog()}>
       <Icon name={icons.layout_dashboard}/>
       <span class="wide-only">"All walls"</span>
       <span class="tally">"{travel.solved_count}/{exhibits.size}"</span>
