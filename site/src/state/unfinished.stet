@@ -5,19 +5,23 @@ import ./saved { SavedWall }
 
 pub fn unfinished(walls: Map<Text, SavedWall>, today: WallId) -> List<WallId> {
   claim every id: WallId {
-    result.has(id)
-      == (id is not :numbered(_)
-        and id != today
-        and WallId.parse(id.key()) == id
-        and walls.get(id.key()) is some(saved)
-        and is_unfinished(saved, id.wall().puzzle))
+    result.count_of(id) == if belongs(id, walls, today) { 1 } else { 0 }
   }
 
-  claim every id in result { result.count_of(id) == 1 }
   claim every at in 1..result.size { is_in_order(result[at - 1], result[at]) }
+
+  // Nobody is sent back to a wall that they've solved.
+  claim every id in result {
+    walls.get(id.key()) is some(saved) and saved.solved_with(id.wall().puzzle) is none
+  }
 
   var found = List<WallId>()
   for key, saved in walls {
+    invariant every id: WallId {
+      found.count_of(id)
+        == if belongs(id, walls, today) and not _rest.has(id.key()) { 1 } else { 0 }
+    }
+
     id = WallId.parse(key) else continue
 
     // "small-07" reads as a wall, but that wall would open with what's under "small-7".
@@ -39,6 +43,14 @@ table rank(id: WallId) -> (Int, Int) {
   :numbered(number)      => (0, number)
   :daily(date)           => (1, -date.day_number())
   :surprise(scale, seed) => (2 + Int(scale), seed)
+}
+
+spec fn belongs(id: WallId, walls: Map<Text, SavedWall>, today: WallId) -> Bool {
+  id is not :numbered(_)
+    and id != today
+    and WallId.parse(id.key()) == id
+    and walls.get(id.key()) is some(saved)
+    and is_unfinished(saved, id.wall().puzzle)
 }
 
 spec fn is_in_order(first: WallId, next: WallId) -> Bool {
