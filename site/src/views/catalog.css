@@ -24,6 +24,7 @@ h3 small { font-size: 0.9rem; font-style: italic; color: #fbf5e6c0 }
 .entry:hover { background: #ffffff1c }
 .entry[aria-current] { background: #ffffff26 }
 .entry:focus-visible { outline: 2px solid var(--glow) }
+.unfinished .entry { text-wrap: balance }
 .surprise { grid-template-columns: 100% }
 .dice { display: grid; place-items: center; aspect-ratio: 3 / 2; border: 2px dashed #d2ab5a; color: #f0d590; font-size: 1.7rem }
 
