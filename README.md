@@ -27,7 +27,8 @@ been tried only in Chromium.
 - **Keys.** Tab and Enter pick up, the arrows aim, Enter docks and Escape puts back. "How to play"
   lists the rest.
 
-A hint sketches one more picture of one answer. Progress is kept in the browser.
+A hint sketches one more picture of one answer. Progress is kept in the browser, and "All walls"
+leads back to any wall that's unfinished.
 
 ## The rules
 
@@ -91,8 +92,17 @@ The judge:
   board records its block, and saving an unsolved one leaves that wall's solution as it was. Reading
   and writing the saved text are only tested.
 
-The proofs stop at the whole numbers in src/rules/, so none says what's drawn, or which move a
-click means. They're about calls that return. Arithmetic that overflowed would stop with an error
+The list of unfinished walls:
+
+- It has each saved surprise and daily wall that counts as unfinished, once, apart from today's.
+  It has nothing else, and it's in the order given above.
+- No wall on it has a saved solution that counts.
+
+Telling whether a saved board is begun or solved, reading a wall's key, and finding today's date are
+only tested.
+
+The proofs stop at the rules and what's saved, so none says what's drawn or read out, or which move
+a click means. They're about calls that return. Arithmetic that overflowed would stop with an error
 and not give a wrong answer. The bound on a layout's size leaves room for ten pictures, by a sum
 that's done by hand, and a test checks that no wall has more.
 
@@ -120,6 +130,8 @@ is made. A board that's read from a save is checked to have each picture once.
   daily walls are pinned.
 - That making a surprise wall comes to an end, and that the placard's ticks agree with the judge.
 - That any board reads back as it was saved, and that damage costs no other block, field or wall.
+- That the catalog shows the unfinished walls and leads back to them, that 200 of them fit a phone,
+  and that opening it leaves the saved text as it was.
 - Dragging, touch, keys, undo, hints and addresses, with two tabs too, even where one misses the
   other's save. All 24 walls are played to their end in Chromium.
 
@@ -131,7 +143,7 @@ Nothing tests how the sounds sound, or the animations.
 |-|-|
 | src/rules/ | The puzzle, in whole numbers, with nearly all the claims. Start at layout.stet. What the claims mean by a block, a side and a move is in meaning.stet, sides.stet and moves.stet |
 | src/scene/ | Where pictures, handles and dots are drawn, and which dot a pointer means |
-| src/state/ | The game, the hand, dragging, keys and saving |
+| src/state/ | The game, the hand, dragging, keys, saving and the list of unfinished walls |
 | src/views/ | The stage, the placard and the dialogs, each with its style sheet |
 | public/pictures/ | The eighteen pictures |
 
