@@ -32,7 +32,7 @@ pub fn unfinished(walls: Map<Text, SavedWall>, today: WallId) -> List<WallId> {
   found.sorted_by(id => rank(id))
 }
 
-// A full frame counts as solved even if the record of its solution was damaged.
+// A wall that would open as solved is finished, even if the record of its solution was damaged.
 fn is_unfinished(saved: SavedWall, puzzle: Puzzle) -> Bool {
   board = saved.board(puzzle)
   is_solved = board.hung is some(block) and puzzle.is_solved_by(block)
