@@ -19,16 +19,18 @@ been tried only in Chromium.
 - **Group.** Pictures that are docked on the floor move as one. In the frame, a brass clip carries
   the two parts that it joins. Click a group, and a button offers to take it apart.
 - **Small pictures.** A clip that would cover a picture's middle moves aside, and hangs from its
-  seam by a cord. A picture that's too small to hit gets a tag on a cord, which carries it.
+  seam by a cord. A picture that's too small to hit gets a tag on a cord, which shows the picture
+  and carries it.
 - **Swap.** Drop a picture on the middle of one that's in the frame.
-- **Mind the gap.** Unless it's very thin, it's labeled with its own shape, which is the shape that
-  you still need.
+- **Mind the gap.** It's labeled with its own shape, which is the shape that you still need. If it's
+  too thin for that, the stage says "A hair too wide" or "A hair too narrow".
 - **Demands.** A picture with a crown has to be the largest. Two with linked rings have to touch.
+- **Hints.** Press Hint, or H, to learn whether your frame is on the way or at a dead end. Press it
+  again for one step, which is marked on the stage. Make it yourself, or press "Do it".
 - **Keys.** Tab and Enter pick up, the arrows aim, Enter docks and Escape puts back. "How to play"
   lists the rest.
 
-A hint sketches one more picture of one answer. Progress is kept in the browser, and "All walls"
-leads back to any wall that's unfinished.
+Progress is kept in the browser, and "All walls" leads back to any wall that's unfinished.
 
 ## The rules
 
@@ -58,6 +60,46 @@ The brief leaves some things open, and these are the choices that were made.
   surprises, each by rising number. A saved entry that names no wall is passed over, and so is one
   such as "small-07", which isn't the key that its wall is saved under.
 - Opening the catalog changes nothing that's saved. Its count is of the 24 numbered walls.
+- On a phone the dots are drawn smaller, but reach as far. In a window of 390 by 800, the stage,
+  "Fill the frame", the hint and the buttons are in sight together. The other goals may need a scroll.
+
+### Hints
+
+The frame is *on the way* if the other pictures can be docked into it, one by one, to solve the wall,
+with nothing in it taken out or swapped. Any answer counts, and so do the demands. An empty frame is
+on the way, and how the floor is grouped makes no difference.
+
+The first press gives the first of these verdicts that's true, and the second adds its step.
+
+| The verdict | When | The step |
+|-|-|-|
+| "You're on the way." | The frame is on the way | Docks a floor group whole, if any can be docked so as to stay on the way. If there are groups and none can, takes one apart. With no groups, docks one picture. Into an empty frame, docking is hanging |
+| "A dead end, but one swap would mend it." | Swapping two of the frame's pictures would put it on the way | Such a swap |
+| "A dead end. 2 pictures have to come down." | That's the fewest whose removal leaves it on the way | Puts down one of such a set |
+
+These must always hold:
+
+- A verdict is true. "On the way" is said exactly when some answer can be reached, and the number is
+  the fewest.
+- From any board, following the steps solves the wall, in at most twice as many steps as it has
+  pictures.
+- Asking for a hint moves nothing, and "Do it" makes only the step shown, on the board that it was
+  given for.
+
+And the rest:
+
+- Hints are unlimited, on every unsolved wall, and come within half a second. Further presses add
+  nothing. The same board always gets the same step, whatever the order of the blocks on its floor.
+- "Do it" is an ordinary move, which is saved, can be undone and can solve the wall.
+- A hint goes when the board changes, by a move, Undo, Redo, Start over or another tab, and when the
+  player leaves the wall. It doesn't come back with the board.
+- Picking up, aiming and putting back keep a hint. With a piece in hand, it's about the board before
+  that was picked up, and "Do it" first puts the piece back.
+- If the step's piece is in hand, its dot stands out, on top of the others. Either picture of a swap
+  counts. Putting down and taking apart have no dot, so their button stands out.
+- A screen reader is told the verdict and the step as they appear.
+- Asking saves nothing. An old save's count of hints is ignored, and the rest of it is kept.
+- If a press finds that another tab has moved the pictures, it shows that board, and gives no hint.
 
 ### What's proved
 
