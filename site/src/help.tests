@@ -1,30 +1,14 @@
 import test_tabs { css, open_tab, role, wait }
-import ./playing { hang_pair, is_solved, move }
+import ./playing { hint }
 
 with test_tabs
-
-test "hints sketch the largest pictures first, last through a reload, and go when it's solved" {
-  tab = open_tab("/?wall=5")
-  expect tab.count(css(".sketch")) == 0
-  tab.click("Hint")
-  expect tab.name_of(css(".sketch")) == "A sketch with the Lighthouse in place"
-  tab.press("h")
-  tab.press("h")
-  tab.reload()
-  expect tab.name_of(css(".sketch")) == "A sketch with the Lighthouse and Balloon in place"
-  expect tab.count(css(".sketch image")) == 2 and tab.is_disabled("Hint")
-
-  hang_pair(tab, "Balloon", "Lighthouse")
-  move(tab, "Dunes", "Dock below the Balloon")
-  expect is_solved(tab) and tab.count(css(".sketch")) == 0
-}
 
 test "H that's held down takes one hint" {
   tab = open_tab("/?wall=24")
   tab.key_down("h")
   for _ in 0..5 { tab.key_repeat("h") }
 
-  expect tab.count(css(".sketch image")) == 1
+  expect hint(tab).size == 1
 }
 
 test "one press of a key takes one hint, whichever key it is and however long it's held" {
@@ -39,7 +23,7 @@ test "one press of a key takes one hint, whichever key it is and however long it
     }
 
     tab.key_up(key)
-    expect tab.count(css(".sketch image")) == presses
+    expect hint(tab).size == presses
   }
 }
 

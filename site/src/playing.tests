@@ -36,3 +36,11 @@ pub fn is_solved(tab: BrowserTab) -> Bool { tab.is_visible("Not a gap in sight."
 
 // The goals that are ticked.
 pub fn met(tab: BrowserTab) -> List<Text> { tab.texts(css(".goal.met b")) }
+
+// The hint's verdict and its step, as far as they show.
+pub fn hint(tab: BrowserTab) -> List<Text> { tab.texts(css("#hint p")) }
+
+pub fn ask_for_step(tab: BrowserTab) {
+  tab.click("Hint")
+  tab.click("Hint")
+}

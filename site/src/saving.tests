@@ -1,5 +1,5 @@
 import test_tabs { BrowserTab, css, open_blank_tab, open_tab }
-import ./playing { gap, hang_pair, is_solved, move, on_floor }
+import ./playing { gap, hang_pair, hint, is_solved, move, on_floor }
 
 with test_tabs
 
@@ -107,12 +107,12 @@ test "a save that can't be read at all is set aside, and not erased" {
 }
 
 test "a saved count of hints that's out of range breaks nothing" {
-  (hints, sketched) = each(("-9223372036854775808", 1), ("9223372036854775807", 3))
+  hints = each("-9223372036854775808", "9223372036854775807")
   tab = open_blank_tab()
   tab.store(:local, "walls", "\{\"5\": \{\"hints\": {hints}}}")
   tab.visit("/?wall=5")
   tab.press_in("Dunes", "h")
-  expect tab.count(css(".sketch image")) == sketched
+  expect hint(tab) == ["You're on the way."]
 }
 
 test "the game goes on when nothing can be saved" {
@@ -167,12 +167,11 @@ test "a move isn't taken back by a save of another wall that the tab hadn't hear
   expect tab.texts(css(".tally")) == ["1/24"]
 }
 
-// What's in the frame and on the floor, and how many pictures are sketched.
-fn seen(tab: BrowserTab) -> (Text, Int, Int) {
-  (gap(tab), on_floor(tab), tab.count(css(".sketch image")))
-}
+// What's in the frame and on the floor, and how many lines of a hint show.
+fn seen(tab: BrowserTab) -> (Text, Int, Int) { (gap(tab), on_floor(tab), hint(tab).size) }
 
-// Each thing that saves, with what it leaves once the Fox is hung and a second move is undone.
+// Each thing that reads the save first, with what it leaves once the Fox is hung and a second move
+// is undone.
 const saving_steps: List<(List<Text>, (Text, Int, Int))> = [
   (["Moon", "Dock below the Fox"], ("gap 1:1", 1, 0)),
   (["Undo"], ("", 3, 0)),
@@ -196,8 +195,8 @@ test "whatever is done after an unheard save, the page shows what's saved, and l
   tab.store(:local, "walls", others, is_heard: false)
   for target in clicks { tab.click(target) }
 
-  expected = if is_this_wall { (Text("gap 7:6"), 0, 2) } else { outcome }
+  expected = if is_this_wall { (Text("gap 7:6"), 0, 0) } else { outcome }
   expect seen(tab) == expected
   tab.reload()
-  expect seen(tab) == expected
+  expect seen(tab) == (expected.0, expected.1, 0)
 }

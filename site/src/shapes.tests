@@ -105,9 +105,8 @@ test "a group keeps its shape while it's dragged, and so does the preview of its
 
 test "the small pictures on the placard and in the dialogs have their shapes" {
   solution = notation.write(exhibits[19].wall.answer)
-  tab = open_saved("20", SavedWall { solution, hints: 4 }, windows[each(0..windows.size)])
+  tab = open_saved("20", SavedWall { solution }, windows[each(0..windows.size)])
   expect_whole(tab, ".goal", 2, tab.bounding_box(css(".goal:has(img)")))
-  expect_whole(tab, ".sketch", 4, tab.bounding_box(css(".sketch .backing")))
   tab.click("All walls")
   expect_whole(tab, ".entry", 5, tab.bounding_box(css(".entry[aria-current] .backing")))
   tab.press("escape")

@@ -35,13 +35,6 @@ test "a wall can't be built on an answer that breaks the rules" {
   expect Wall.around(block_of("fox | boat"), [:largest(:fox)]) is none
 }
 
-test "hints begin with the largest picture" {
-  wall = exhibits[4].wall
-  expect wall.hinted(0).is_empty()
-  expect wall.hinted(2) == [:lighthouse, :balloon]
-  expect wall.hinted(9) == [:lighthouse, :balloon, :dunes]
-}
-
 // By the claim on `lay_out`, no length then passes 7^10. The rules multiply two lengths at most,
 // and that by a number under 100, which still fits an Int.
 test "no wall is large enough to overflow" {

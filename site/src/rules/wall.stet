@@ -1,10 +1,10 @@
 // A wall is a puzzle that's known to have an answer.
 import ./block { Block }
 import ./layout { lay_out }
-import ./pictures { Picture, Selection }
+import ./pictures { Selection }
 import ./puzzle { Demand, Puzzle }
 
-// `answer` is one way to hang the wall. Hints are drawn from it, but the judge never sees it.
+// `answer` is one way to hang the wall. Neither the judge nor a hint ever sees it.
 pub type Wall { pub readonly puzzle: Puzzle, pub readonly answer: Block }
   claim @puzzle.is_solved_by(@answer)
 
@@ -17,11 +17,4 @@ pub fn Wall.around(answer: Block, demands: List<Demand>) -> Wall? {
   puzzle = Puzzle { pictures, frame: lay_out(answer).shape(), demands }
   if not puzzle.is_solved_by(answer) { return none }
   Wall { puzzle, answer }
-}
-
-// The pictures whose places the first `count` hints give, largest first.
-pub fn Wall.hinted(self, count: Int) -> List<Picture> {
-  var tiles = lay_out(@answer).tiles.sorted_by(tile => -tile.area())
-  tiles.truncate(max(count, 0))
-  tiles.map(tile => tile.picture)
 }

@@ -10,7 +10,7 @@ fn demand_text(demand: Demand) -> Text {
   }
 }
 
-// All that a player can see of a wall. The answer counts, since the hints are drawn from it.
+// All that a player can see of a wall, and the answer that it's built round.
 fn described(key: Str) -> Text {
   wall = WallId.parse(key)?.wall() else panic("the key names no wall")
   puzzle = wall.puzzle

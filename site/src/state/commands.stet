@@ -4,6 +4,7 @@ import ../rules/edits { Side }
 import ./drag
 import ./game
 import ./hand
+import ./hints
 
 pub type Action = aim(Side) | cancel | put_down | take_apart | undo | redo | hint
 
@@ -37,6 +38,6 @@ pub fn press(key: KeyEvent) {
     :take_apart => hand.take_apart()
     :undo => game.undo_move()
     :redo => game.redo_move()
-    :hint => if not key.repeat { game.take_hint() }
+    :hint => if not key.repeat { hints.ask() }
   }
 }

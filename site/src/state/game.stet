@@ -4,6 +4,7 @@ import storage
 import extra/undo
 import ../rules/block { Block }
 import ../rules/board { Board, Destination }
+import ../rules/hint { Hint }
 import ../rules/museum { exhibits }
 import ../rules/pictures { Picture }
 import ../rules/wall_id { WallId }
@@ -26,10 +27,6 @@ var history = undo.History<Board>.new()
 
 pub live is_solved = @board.hung is some(block) and @wall.puzzle.is_solved_by(block)
 pub live is_untouched = not @board.is_begun()
-pub live hints = saved_wall(@id).hints
-
-// The last picture's place is plain once the others are shown.
-pub live can_hint = not @is_solved and @hints < @board.pictures.size - 1
 pub live can_undo = @history.can_undo()
 pub live can_redo = @history.can_redo()
 
@@ -62,7 +59,7 @@ pub fn read_again() { @progress.read_again() }
 
 // Ask this before changing anything. It gives false if catching up has moved the pictures, since
 // the player chose their step by what they saw.
-fn was_up_to_date() -> Bool {
+pub fn was_up_to_date() -> Bool {
   shown = @board
   read_again()
   @board == shown
@@ -91,6 +88,8 @@ pub fn carry(group: [Picture], destination: Destination) {
 
 pub fn separate(group: [Picture]) { change(it => it.separate(group)) }
 
+pub fn follow(hint: Hint) { change(it => hint.follow(edit it)) }
+
 pub fn start_over() { change(it => it = Board(it.pictures)) }
 
 fn change(make_change: fn(edit Board)) {
@@ -107,12 +106,6 @@ pub fn undo_move() {
 
 pub fn redo_move() {
   if was_up_to_date() and @history.redo(edit @board) { save() }
-}
-
-pub fn take_hint() {
-  if not (was_up_to_date() and @can_hint) { return }
-  (key, count) = (@id.key(), max(@hints, 0) + 1)
-  @progress.change(walls => walls.get_or_insert(key, SavedWall {}).hints = count)
 }
 
 fn save() {

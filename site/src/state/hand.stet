@@ -63,6 +63,11 @@ pub fn aim_toward(side: Side) {
 pub fn put() {
   if not @is_holding { return }
   game.carry(@held, @destination)
+  land()
+}
+
+// Ends a move that has put a piece somewhere.
+pub fn land() {
   let_go()
   sound.knock()
   if game.is_solved { sound.chime() }

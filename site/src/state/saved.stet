@@ -10,12 +10,12 @@ import ../rules/puzzle { Puzzle }
 pub data SavedWall {
   hung: Text = "",
   floor: List<Text> = [],
-  hints: Int = 0,
   // The latest arrangement that solved it, which outlasts starting over.
   solution: Text = "",
 }
 
-SavedWall is Json
+// An old save may have a count of hints.
+SavedWall is Json { removed = ["hints"] }
 
 // Every wall's progress, by the wall's key. Gives none only if the text isn't a JSON object, which
 // the slot then sets aside.
@@ -42,7 +42,6 @@ fn salvage_wall(entry: json.Node) -> SavedWall {
   SavedWall {
     hung: entry.at("hung").as_text() else "",
     floor,
-    hints: entry.at("hints").as_int() else 0,
     solution: entry.at("solution").as_text() else "",
   }
 }
@@ -79,12 +78,7 @@ pub fn SavedWall.keep(edit self, board: Board, puzzle: Puzzle) {
 
   @hung = board.hung.map(block => notation.write(block)) else ""
   @floor = board.floor.map(block => notation.write(block))
-  if board.hung is some(block) and puzzle.is_solved_by(block) {
-    @solution = @hung
-
-    // The next try starts without a spoiler.
-    @hints = 0
-  }
+  if board.hung is some(block) and puzzle.is_solved_by(block) { @solution = @hung }
 }
 
 pub fn SavedWall.solved_with(self, puzzle: Puzzle) -> Block? {

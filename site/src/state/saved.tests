@@ -8,7 +8,7 @@ test "what's saved reads back" (walls: Map<Text, SavedWall>) {
   expect salvage_walls(json.encode(walls)) == walls
 }
 
-const sound_wall = SavedWall { hung: "fox", floor: ["cat"], hints: 1, solution: "cat | fox" }
+const sound_wall = SavedWall { hung: "fox", floor: ["cat"], solution: "cat | fox" }
 
 test "a damaged field costs only itself" (junk: json.Sample) {
   field = each("hung", "floor", "hints", "solution", "unknown")
@@ -20,13 +20,13 @@ test "a damaged field costs only itself" (junk: json.Sample) {
   damaged = walls.get("2") else panic("the wall was dropped")
   expect field == "hung" or damaged.hung == sound_wall.hung
   expect field == "floor" or damaged.floor == sound_wall.floor
-  expect field == "hints" or damaged.hints == sound_wall.hints
   expect field == "solution" or damaged.solution == sound_wall.solution
 }
 
 test "a repeated name, a huge number, broken text or deep nesting costs no other wall" {
   junk: Text = each(
     `{"hints": 1, "hints": 2}`,
+    `{"hung": "fox", "hung": "cat"}`,
     `{}, "2": {}`,
     `{"hints": 99999999999999999999}`,
     `{"hung": "\ud800"}`,

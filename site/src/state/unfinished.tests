@@ -17,14 +17,14 @@ const listable: List<Text> = [
 const never_listed: List<Text> = ["1", "24", "2027-03-01"]
 
 type KeyIndex = Int where 0 <= it < 16
-type Progress = hinted | started_over | hung | grouped | solved | begun_again | wrongly_solved
+type Progress = blank | started_over | hung | grouped | solved | begun_again | wrongly_solved
 
 fn saved_with(progress: Progress, id: WallId) -> SavedWall {
   wall = id.wall()
   names = wall.puzzle.pictures.map(picture => Text(picture.name))
   answer = write(wall.answer)
   match progress {
-    :hinted => SavedWall { hints: 1 }
+    :blank => SavedWall {}
     :started_over => SavedWall { floor: names.reversed() }
     :hung => SavedWall { hung: names[0] }
     :grouped => SavedWall { floor: ["{names[0]} / {names[1]}"] }

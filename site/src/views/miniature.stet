@@ -1,5 +1,4 @@
 import ../rules/block { Block }
-import ../rules/pictures { Picture }
 import ../rules/ratio { Ratio }
 import ../scene/geometry { Area }
 import ../scene/placed { place }
@@ -8,15 +7,15 @@ import ./box { Box }
 
 const space = Area { x: 6.0, y: 6.0, width: 168.0, height: 108.0 }
 
-// A small frame, which shows just those of the block's pictures that are in `shown`.
-pub view Miniature(shape: Ratio, block: Block?, shown: [Picture] = Picture.all, ...svg) {
+// A small frame, with a block in it or else its own shape.
+pub view Miniature(shape: Ratio, block: Block?, ...svg) {
   frame = space.fitted(shape)
 
   <svg viewBox="0 0 180 120" ...>
     <Box class="molding" area={frame.grown(5.0)}/>
     <Box class="backing" area={frame}/>
     if block is some(hung) {
-      for sprite in place(hung, frame).sprites if shown.has(sprite.picture) {
+      for sprite in place(hung, frame).sprites {
         <Artwork picture={sprite.picture} area={sprite.area}/>
       }
     }

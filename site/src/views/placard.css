@@ -50,7 +50,9 @@ ul { display: grid; gap: 11px; margin: 0; padding: 0; list-style: none }
 .news p { margin: 0 }
 .lesson { font: italic 1rem/1.4 var(--font-heading); color: #4f4636 }
 
-footer { display: flex; gap: 4px; margin: 0 -8px -10px; padding-top: 8px; border-top: 1px solid #e2d7bd }
+/* The hint is below the buttons, so that Hint stays under the pointer for a second press. */
+footer { display: flex; flex-direction: column; margin: 0 -8px -10px; padding-top: 8px; border-top: 1px solid #e2d7bd }
+.buttons { display: flex; gap: 4px }
 
 @media (width < 860px), (height < 480px) {
   aside { --gap: 10px; padding: 12px 16px 0 }

@@ -4,8 +4,8 @@ import ../state/game
 import ../state/hand
 import ../state/travel
 import ./goals { Goal, goals }
+import ./hint { HintButton, HintPanel }
 import ./holding { Holding, HoldingButtons }
-import ./sketch { HintButton, Sketch }
 import ./titles
 
 pub view Placard() {
@@ -17,13 +17,12 @@ pub view Placard() {
     <ul>
       for goal in goals(game.wall.puzzle, hand.shown.hung) { <GoalRow goal={goal}/> }
     </ul>
-    if game.hints > 0 { <Sketch/> }
     <div class="news" role="status">
       if hand.is_holding {
         <Holding/>
       } else if hand.shows_solved {
         <h3>"Not a gap in sight."</h3>
-        <button class="primary" on.click={travel.to_next()}>
+        <button id="next-wall" class="primary" on.click={travel.to_next()}>
           "Next wall" <Icon name={icons.arrow_right}/>
         </button>
       } else if titles.lesson(game.id) is some(lesson) {
@@ -31,7 +30,11 @@ pub view Placard() {
       }
     </div>
     <footer>
-      if hand.is_holding { <HoldingButtons/> } else { <Tools/> }
+      <div class="buttons">
+        if hand.is_holding { <HoldingButtons/> } else { <Tools/> }
+        <HintButton/>
+      </div>
+      <HintPanel/>
     </footer>
   </aside>
 }
@@ -58,7 +61,6 @@ view Tools() {
   <button class="ghost" disabled={game.is_untouched} on.click={game.start_over()}>
     "Start over"
   </button>
-  <HintButton/>
 }
 
 view GoalRow(goal: Goal) {

@@ -1,8 +1,10 @@
 // The page's words for pictures and moves.
 import ../rules/board { Destination }
 import ../rules/edits { Side }
+import ../rules/hint { Step }
 import ../rules/pictures { Picture }
 import ../rules/ratio { Ratio }
+import ../rules/verdict { Verdict }
 import ../scene/scene { Scene }
 
 // Such as "the Fox, Moon and Cat".
@@ -46,3 +48,26 @@ pub fn describe(destination: Destination) -> Text {
 }
 
 expect describe(:beside(:top, [:fox, :moon, :boat])) == "Dock above the Fox, Moon and Sailboat"
+
+pub fn describe_verdict(verdict: Verdict) -> Text {
+  match verdict {
+    :on_the_way => "You're on the way."
+    :swap(_, _) => "A dead end, but one swap would mend it."
+    :take_down(pictures) => {
+      "A dead end. {pictures.size.with_noun("picture has", "pictures have")} to come down."
+    }
+  }
+}
+
+// The words of the dot or the button that makes the step, with the piece put in.
+pub fn describe_step(step: Step) -> Text {
+  match step {
+    :carry(group, :empty_frame) => "Hang {names(group)} in the frame."
+    :carry(group, :floor) => "Put down {names(group)}."
+    :carry(group, :beside(side, target)) => {
+      "Dock {names(group)} {preposition(side)} {names(target)}."
+    }
+    :carry(group, :instead_of(other)) => "Swap {names(group)} with {names([other])}."
+    :take_apart(group) => "Take apart {names(group)}."
+  }
+}

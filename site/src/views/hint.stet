@@ -1,0 +1,38 @@
+// The Hint button, and what it has said.
+import icons { Icon }
+import ../state/game
+import ../state/hints
+import ./wording { describe_step, describe_verdict }
+
+// The status is there even when it's empty, or a screen reader might miss what first appears in it.
+pub view HintPanel() {
+  <div id="hint" class.is-given={hints.verdict is not none}>
+    <div role="status">
+      if hints.verdict is some(verdict) { <p class="verdict">{describe_verdict(verdict)}</p> }
+      if hints.step is some(step) { <p class="step">{describe_step(step)}</p> }
+    </div>
+    if hints.step is not none {
+      <button class="primary" on.click={do_step()}>"Do it"</button>
+    }
+  </div>
+}
+
+// The button is about to go, so the focus moves to what's likely to be wanted next.
+fn do_step() {
+  hints.do_step()
+  Window.focus(if game.is_solved { "next-wall" } else { "ask-hint" })
+}
+
+// In a low window the hint may be below the fold.
+fn ask() {
+  hints.ask()
+  await next_draw()
+  Window.scroll_into_view("hint")
+}
+
+pub view HintButton() {
+  <button id="ask-hint" class="ghost" disabled={game.is_solved} on.click={await ask()}>
+    <Icon name={icons.lightbulb}/>
+    "Hint"
+  </button>
+}
