@@ -10,6 +10,7 @@
   --met: #2c7350;
   --boards: #80583a;
   --glow: #ffd75e;
+  --hint: #4fe6ff;
   --glide: 0.42s cubic-bezier(0.3, 0.9, 0.3, 1);
 }
 

@@ -1,5 +1,6 @@
 // The hint that's showing. Nothing here is saved.
 import ../rules/hint { Hint }
+import ../scene/marks { destination_for }
 import ./game
 import ./hand
 
@@ -8,6 +9,9 @@ var shows_step = false
 
 pub live verdict = @given?.verdict
 pub live step = if @shows_step { @given?.step } else { none }
+
+// Where the step takes what's in hand, if that's its piece.
+pub live destination = if @step is some(step) { destination_for(hand.held, step) } else { none }
 
 // The first press gives the verdict, and the second adds the step.
 pub fn ask() {

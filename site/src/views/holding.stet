@@ -2,6 +2,7 @@
 import ../rules/layout { lay_out }
 import ../state/game
 import ../state/hand
+import ../state/hints
 import ./miniature { Miniature }
 import ./wording { describe, names }
 
@@ -19,6 +20,10 @@ pub view Holding() {
 }
 
 pub view HoldingButtons() {
-  <button on.click={hand.put_down()}>"Put down"</button>
-  if hand.held.size > 1 { <button on.click={hand.take_apart()}>"Take apart"</button> }
+  <button class.hinted={hints.destination == :floor} on.click={hand.put_down()}>"Put down"</button>
+  if hand.held.size > 1 {
+    <button class.hinted={hints.step == :take_apart(hand.held)} on.click={hand.take_apart()}>
+      "Take apart"
+    </button>
+  }
 }

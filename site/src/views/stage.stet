@@ -6,8 +6,10 @@ import ../state/activation
 import ../state/drag
 import ../state/game
 import ../state/hand
+import ../state/hints
 import ../state/screen
 import ./handle { HandleView }
+import ./marks { Marks }
 import ./pieces { Carried, Piece }
 import ./room { Floor, Frame, Gap, Gleam, Invitation }
 import ./tag { Tag }
@@ -53,6 +55,7 @@ view Backdrop(scene: Scene) {
 view Foreground(scene: Scene) {
   for sprite in scene.sprites() { <Piece sprite={sprite}/> }
   if drag.carried_at is not none { <Carried scene={scene}/> }
+  if hints.step is some(step) { <Marks step={step} scene={scene}/> }
   for placed in scene.floor if placed.sprites.size > 1 key placed.block {
     <Tag class="group-shape" text={placed.shape.text()} at={midpoint(placed.area, :bottom, -12.0)}/>
   }

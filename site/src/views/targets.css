@@ -13,6 +13,9 @@
 .swap .face circle { fill: #2b2620b0; stroke: #fffaf0 }
 .swap path { stroke: #fffaf0 }
 .minor .face { scale: 0.7 }
+.hinted .face { scale: 1.25; filter: drop-shadow(0 0 4px var(--hint)) }
+.hinted .face circle { fill: var(--hint); stroke: #06222b }
+.hinted path { stroke: #06222b }
 .aimed .face { scale: 1.5 }
 .major .face { scale: 2.6 }
 .aimed .face circle { fill: var(--glow); stroke: #3d2a0c }

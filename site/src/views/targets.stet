@@ -4,6 +4,7 @@ import ../scene/geometry { Area, around }
 import ../scene/spots { Spot, midpoint }
 import ../state/activation
 import ../state/hand
+import ../state/hints
 import ./box { Box }
 import ./wording { describe }
 
@@ -16,10 +17,12 @@ pub view Targets() {
       <Box class="bar" area={bar(aim.target, side)} rx="4"/>
     }
   }
-  for spot in hand.spots key describe(spot.destination) { <Dot spot={spot}/> }
+
+  // The hint's dot comes last, so that it's drawn on top.
+  for spot in hand.spots.sorted_by(it => it.destination == hints.destination) key describe(spot.destination) { <Dot spot={spot}/> }
 }
 
-fn bar(target: Area, side: Side) -> Area {
+pub fn bar(target: Area, side: Side) -> Area {
   center = midpoint(target, side, 0.0)
   match side {
     :left | :right => around(center, bar_thickness, target.height)
@@ -31,6 +34,7 @@ view Dot(spot: Spot) {
   <g
     class="dot"
     class.aimed={hand.aim == spot}
+    class.hinted={spot.destination == hints.destination}
     class.minor={spot.is_on_floor}
     class.major={spot.destination == :empty_frame}
     class.swap={spot.destination is :instead_of(_)}
