@@ -24,5 +24,5 @@ main {
 @media (width < 860px) and (orientation: portrait), (width < 500px) {
   .museum { height: auto; min-height: 100dvh }
   main { grid-template: min(125vw, max(68dvh, 320px), 100dvh - 72px) 1fr / minmax(0, 1fr); padding: 0 }
-  .beside { position: relative; padding: 0 10px 10px; background: var(--boards) }
+  .beside { position: relative; padding: 0 10px; background: var(--boards) }
 }

@@ -9,7 +9,7 @@ import ./targets { bar }
 pub view Marks(step: Step, scene: Scene) {
   <g class="marks" aria-hidden="true">
     if place_of(step, screen.stage, scene) is some(place) {
-      <Box class="marked-place" area={place.area.grown(if place.side is none { 5.0 } else { 0.0 })}/>
+      <Box class="marked-place" area={place.area}/>
       if place.side is some(side) { <Box class="marked-side" area={bar(place.area, side)} rx="4"/> }
     }
     for sprite in scene.sprites() if moved_by(step).has(sprite.picture) {

@@ -60,6 +60,9 @@ footer { display: flex; flex-direction: column; margin: 0 -8px -10px; padding-to
   /* The buttons stay within reach, however little of the placard shows below the stage. */
   footer { position: sticky; bottom: 0; margin-bottom: 0; padding-block: 4px; background: var(--paper) }
   hgroup, .news:has(h3), .goal:has(img) { order: -1 }
+
+  /* "Fill the frame" comes first, where neither the buttons nor a hint will cover it. */
+  .goal:nth-child(2) { order: -2 }
   .news { min-height: 0 }
   h2 { font-size: 1.3rem }
   ul { gap: 7px }
@@ -67,4 +70,10 @@ footer { display: flex; flex-direction: column; margin: 0 -8px -10px; padding-to
 
 @media (width < 860px) and (orientation: portrait), (width < 500px) {
   aside { max-height: none; overflow: visible }
+}
+
+/* Here the buttons keep to the window's bottom, so the hint grows upward from them. */
+@media (width < 860px) and (orientation: portrait), (width < 500px), (height < 480px) {
+  aside { min-height: 100% }
+  footer { flex-direction: column-reverse; margin-top: auto }
 }

@@ -1,0 +1,97 @@
+// What's in sight on a phone, and in other small windows.
+import test_tabs { BoundingBox, BrowserTab, css }
+import ./playing { ask_for_step, hint, is_solved, open_saved, windows }
+import ./rules/museum { exhibits }
+import ./rules/samples { sample_board }
+import ./state/saved { SavedWall }
+
+with test_tabs
+
+const phone = (390, 800)
+
+const spiral = SavedWall {
+  hung: "dunes | (lighthouse / (whale | (cat / (peaks | (fox / lemons)))))",
+}
+
+fn is_in(window: (Int, Int), box: BoundingBox) -> Bool {
+  0.0 <= box.x
+    and 0.0 <= box.y
+    and box.x + box.width <= F64(window.0)
+    and box.y + box.height <= F64(window.1)
+}
+
+// The footer has the hint and the buttons, and is the one thing that's drawn over the placard.
+fn expect_all_in_sight(tab: BrowserTab) {
+  boxes = [css("#stage"), css(".goal", showing: "Fill the"), css("footer")].map(
+    target => tab.bounding_box(target)
+  )
+  expect tab.bounding_box(css("header")).y == 0.0
+  for at, box in boxes {
+    expect is_in(phone, box) and boxes[..at].all(other => not other.overlaps(box))
+  }
+}
+
+test "on the most crowded wall, the hint and all else are in sight, and the steps solve it" {
+  tab = open_saved("24", spiral, phone)
+  ask_for_step(tab)
+  given = hint(tab)
+  expect given.size == 2 and given[0] == "A dead end. 4 pictures have to come down."
+  expect_all_in_sight(tab)
+  tab.tap(css("#piece-whale image"))
+  expect tab.attribute("Whale", "aria-pressed") == "true" and hint(tab) == given
+  expect_all_in_sight(tab)
+  tab.tap(css("#piece-whale image"))
+  expect tab.attribute("Whale", "aria-pressed") == "false" and hint(tab) == given
+  for _ in 0..8 {
+    if is_solved(tab) { break }
+    ask_for_step(tab)
+    expect_all_in_sight(tab)
+    tab.click("Do it")
+  }
+
+  expect is_solved(tab)
+  expect_all_in_sight(tab)
+}
+
+test "on any wall, all is in sight with or without a hint, and with or without a piece in hand" {
+  set_time_limit(3m)
+  index = each(0..exhibits.size)
+  puzzle = exhibits[index].wall.puzzle
+  var saved = SavedWall {}
+  saved.keep(sample_board(puzzle.pictures, u32(index)), puzzle)
+  tab = open_saved("{index + 1}", saved, phone)
+  for _ in 0..3 {
+    expect_all_in_sight(tab)
+    tab.press_in(puzzle.pictures[0].title, "enter")
+    expect_all_in_sight(tab)
+    tab.press("escape")
+    tab.press("h")
+  }
+}
+
+test "all is in sight with a step that names all seven pictures" {
+  floor: List<Text> = ["((whale / peaks) | lemons | fox) / (lighthouse | dunes)"]
+  tab = open_saved("24", SavedWall { hung: "cat", floor }, phone)
+  ask_for_step(tab)
+  expect hint(tab)[1] == "Dock the Whale, Peaks, Lemons, Fox, Lighthouse and Dunes left of the Cat."
+  expect_all_in_sight(tab)
+}
+
+// Otherwise a second press would miss, and a third might land on "Do it".
+test "the Hint button stays where it is as the hint grows" {
+  tab = open_saved(each("2", "24"), SavedWall {}, windows[each(0..windows.size)])
+  before = tab.bounding_box("Hint")
+  for _ in 0..2 {
+    tab.click("Hint")
+    expect tab.bounding_box("Hint") == before
+  }
+}
+
+test "in a low window, a hint is brought into sight" {
+  window = each((390, 380), (1280, 480), (844, 390))
+  tab = open_saved("24", spiral, window)
+  for _ in 0..2 {
+    tab.press("h")
+    expect is_in((window.0, window.1 + 1), tab.bounding_box(css("#hint")))
+  }
+}
