@@ -78,6 +78,18 @@ test "an unfinished block, its gap and the groups on the floor all have their sh
   expect ((boxes.map(area).sum() + area(bare)) / area(frame) - 1.0).abs() < 0.001
 }
 
+test "a gap that's too thin for its label is told in words, clear of the frame" {
+  (hung, words) = each(
+    ("((((dunes | heron) / teapot) | peaks) / whale) | cat", "A hair too wide"),
+    ("(cat / peaks) | (whale / (dunes | teapot))", "A hair too narrow"),
+  )
+  window = windows[each(0..windows.size)]
+  tab = open_saved("23", SavedWall { hung }, window)
+  label = tab.bounding_box(css(".near-miss"))
+  expect gap(tab) == words and is_inside(label, tab.bounding_box(css("#stage")))
+  expect not label.overlaps(tab.bounding_box(css("#stage .molding")))
+}
+
 test "a full floor and a finished wall keep their shapes as the window changes" {
   hung: Text = each("", notation.write(exhibits[23].wall.answer))
   tab = open_saved("24", SavedWall { hung }, windows[0])

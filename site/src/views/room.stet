@@ -2,7 +2,9 @@
 import ../rules/ratio { Ratio }
 import ../scene/geometry { Area }
 import ../scene/scene { BareWall, Stage }
+import ../scene/spots { midpoint }
 import ./box { Box }
+import ./tag { Tag }
 
 // The floor runs on past the stage's edges, to fill a window of any width.
 const far = 4000.0
@@ -81,7 +83,8 @@ pub view Gleam(frame: Area) {
 }
 
 // The bare part of the frame, with its own proportions, which are the best clue to what's missing.
-pub view Gap(bare: BareWall) {
+// One that's too thin for that would pass for a fit, so it's told just above the frame.
+pub view Gap(bare: BareWall, outside: Area) {
   <g class="gap">
     <defs>
       <pattern
@@ -97,6 +100,12 @@ pub view Gap(bare: BareWall) {
     <Box area={bare.area} fill="url(#hatch)"/>
     if bare.area.shorter_side() > 16.0 {
       <text transform={label_position(bare.area)}>"gap {bare.shape.text()}"</text>
+    } else {
+      <Tag
+        class="near-miss"
+        text="A hair too {if bare.filled_by is :beside(:top, _) { "wide" } else { "narrow" }}"
+        at={midpoint(outside, :top, -16.0)}
+      />
     }
   </g>
 }
