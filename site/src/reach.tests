@@ -1,9 +1,10 @@
 // What a finger really hits on a crowded wall. The tests in scene/ try many more walls, but without
 // a browser.
 import test_tabs { BoundingBox, BrowserTab, css }
-import ./playing { open_saved, windows }
+import ./playing { hint, open_saved, windows }
 import ./rules/edges
-import ./rules/notation { block_of }
+import ./rules/edits
+import ./rules/notation { block_of, write }
 import ./rules/pictures { Picture }
 import ./state/saved { SavedWall }
 import ./views/wording { describe, names }
@@ -62,6 +63,42 @@ test "only a handle that had to move aside has a cord" {
   tab = open_saved(key, SavedWall { hung }, (390, 800))
   expect tab.count(css(".clip")) == 4 and tab.texts(css(".handle .tag")) == ["3:2"]
   expect tab.count(css(".cord")) == 3
+}
+
+test "on a phone, crowded dots leave most of each picture in sight" {
+  (key, hung) = crowded[0]
+  tab = open_saved(key, SavedWall { hung }, (390, 800))
+  tab.tap("Tag for the Sailboat")
+  tab.tap("Hint")
+  expect hint(tab) == ["A dead end. 3 pictures have to come down."]
+  faces = tab.bounding_boxes(css(".face"))
+  expect faces.all(face => face.width < 12.0)
+  for name in ["heron", "fish", "train", "whale"] {
+    image = tab.bounding_box(css("#piece-{name} image"))
+    hidden = faces.map(face => shared_area(face, image)).sum()
+    expect 3.0 * hidden < image.width * image.height
+  }
+}
+
+fn shared_area(a: BoundingBox, b: BoundingBox) -> F64 {
+  across = min(a.x + a.width, b.x + b.width) - max(a.x, b.x)
+  down = min(a.y + a.height, b.y + b.height) - max(a.y, b.y)
+  max(across, 0.0) * max(down, 0.0)
+}
+
+test "a tap just outside a crowded dot's small face still docks there" {
+  set_time_limit(3m)
+  rest = block_of("heron | fish | train | whale")
+  tab = open_saved("20", SavedWall { hung: write(rest) }, (390, 800))
+  for edge in edges.all_edges(rest) {
+    tab.tap("Sailboat")
+    dot = tab.bounding_box(describe(:beside(edge.side, edge.group)))
+    tab.finger_down(css("html"), dot.x + dot.width / 2.0 + 4.5, dot.y + dot.height / 2.0)
+    tab.finger_up()
+    docked = edits.dock(rest, :single(:boat), edge.side, edge.group) else panic("it's an edge")
+    expect (tab.stored(:local, "walls") else "").contains("\"hung\":\"{write(docked)}\"")
+    tab.press("ctrl+z")
+  }
 }
 
 test "a tap on either dot of a thin group on a phone's floor docks on that side" {

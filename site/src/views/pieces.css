@@ -17,6 +17,9 @@
 .label-size { scale: min(1, var(--fit)) }
 @media (width < 860px), (height < 480px) {
   .label-size { scale: min(0.8, var(--fit)) }
+
+  /* Between its labels and the dots, nothing would show of a small picture. */
+  .under-dots { opacity: 0 }
 }
 
 .carried { opacity: 0 }

@@ -13,12 +13,18 @@
 .swap .face circle { fill: #2b2620b0; stroke: #fffaf0 }
 .swap path { stroke: #fffaf0 }
 .minor .face { scale: 0.7 }
-.hinted .face { scale: 1.25; filter: drop-shadow(0 0 4px var(--hint)) }
+.hinted .face { scale: calc(var(--dot-scale, 1) + 0.3); filter: drop-shadow(0 0 4px var(--hint)) }
 .hinted .face circle { fill: var(--hint); stroke: #06222b }
 .hinted path { stroke: #06222b }
 .aimed .face { scale: 1.5 }
 .major .face { scale: 2.6 }
 .aimed .face circle { fill: var(--glow); stroke: #3d2a0c }
 .aimed path { stroke: #3d2a0c }
+
+/* On a phone, crowded dots would hide the pictures. Only the face shrinks, and it takes no taps. */
+@media (width < 860px), (height < 480px) {
+  .dot { --dot-scale: 0.7 }
+  .crowded { --dot-scale: 0.5 }
+}
 
 @keyframes appear { from { opacity: 0 } }

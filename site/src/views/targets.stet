@@ -10,6 +10,9 @@ import ./wording { describe }
 
 const bar_thickness = 9.0
 
+// A dot is crowded if another is nearer than this.
+const elbow_room = 24.0
+
 pub view Targets() {
   if hand.aim is some(aim) {
     <Box class="outline" area={aim.target}/>
@@ -35,6 +38,7 @@ view Dot(spot: Spot) {
     class="dot"
     class.aimed={hand.aim == spot}
     class.hinted={spot.destination == hints.destination}
+    class.crowded={hand.spots.any(it => it != spot and it.at.distance(spot.at) < elbow_room)}
     class.minor={spot.is_on_floor}
     class.major={spot.destination == :empty_frame}
     class.swap={spot.destination is :instead_of(_)}
