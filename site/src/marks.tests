@@ -98,3 +98,11 @@ test "a dot keeps the focus when the hint moves it to the top" {
   tab.press("enter")
   expect is_solved(tab)
 }
+
+test "a picture that's too small to see marked has its tag marked too" {
+  hung = "dunes | (lighthouse / (whale | (cat / (peaks | (fox / lemons)))))"
+  tab = open_saved("24", SavedWall { hung }, windows[1])
+  ask_for_step(tab)
+  expect hint(tab)[1] == "Put down the Cat."
+  expect tab.name_of(css(".handle:has(.marked-tag)")) == "Tag for the Cat"
+}

@@ -115,6 +115,16 @@ test "a group keeps its shape while it's dragged, and so does the preview of its
   expect_whole(tab, ".piece", 5, tab.bounding_box(css("#stage .backing")))
 }
 
+test "each tag shows its own picture, at its shape" {
+  hung = "dunes | (lighthouse / (whale | (cat / (peaks | (fox / lemons)))))"
+  tab = open_saved("24", SavedWall { hung }, windows[each(1..windows.size)])
+  for picture in [Picture.fox, :lemons, :peaks, :cat] {
+    tag = `[aria-label="Tag for the ` + picture.title + `"]`
+    expect tab.attribute(css("{tag} image"), "href") == "./pictures/{picture.name}.svg"
+    expect_whole(tab, tag, 1, tab.bounding_box(css("{tag} .card")))
+  }
+}
+
 test "the small pictures on the placard and in the dialogs have their shapes" {
   solution = notation.write(exhibits[19].wall.answer)
   tab = open_saved("20", SavedWall { solution }, windows[each(0..windows.size)])

@@ -6,6 +6,9 @@ import ../rules/pictures { Picture }
 import ./geometry { Area }
 import ./scene { Scene, Stage }
 
+// The mark round the floor clears the frame's plate, and the feet of what stands there.
+const floor_margin = 7.0
+
 // What the step's piece goes into or against, and on which side of that if it's docked.
 pub data Place { area: Area, side: Side? = none }
 
@@ -23,7 +26,7 @@ pub fn place_of(step: Step, stage: Stage, scene: Scene) -> Place? {
   :carry(_, destination) = step else return none
   match destination {
     :empty_frame => Place { area: scene.frame }
-    :floor => Place { area: stage.floor }
+    :floor => Place { area: Area { ..stage.floor, y: stage.floor.y + floor_margin } }
     :instead_of(_) => none
     :beside(side, target) => {
       hung = try scene.hung

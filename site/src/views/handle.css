@@ -1,5 +1,5 @@
 /* A handle waits for the pictures to settle before it shows. */
-.fitting { animation: fasten 0.2s 0.3s backwards }
+.fitting, .cord { animation: fasten 0.2s 0.3s backwards }
 @keyframes fasten { from { opacity: 0 } }
 
 .handle { cursor: grab; outline: none }

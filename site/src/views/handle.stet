@@ -1,15 +1,23 @@
-import ../scene/geometry { Point }
 import ../scene/handles { Handle, handle_reach }
+import ../scene/marks { moved_by }
 import ../scene/placed { Placed }
 import ../state/activation
 import ../state/drag
 import ../state/hand
+import ../state/hints
 import ./box { Box }
+import ./picture_tag { PictureTag }
 import ./tag { Tag }
 import ./wording { describe_hung, names }
 
+// A handle that had to move aside hangs by a cord.
+pub view Cord(handle: Handle) {
+  (from, to) = (handle.anchor, handle.at)
+
+  if from != to { <line class="cord" x1={from.x} y1={from.y} x2={to.x} y2={to.y}/> }
+}
+
 // A brass clip picks up both of the parts that it joins, and a tag picks up its own small picture.
-// One that had to move aside hangs by a cord.
 pub view HandleView(handle: Handle, hung: Placed) {
   (group, at) = (handle.group, handle.at)
   shape = hung.shape_of(group)
@@ -17,9 +25,6 @@ pub view HandleView(handle: Handle, hung: Placed) {
   <g class="fitting">
     <Box class="reach" area={hung.area_of(group)}/>
     <Tag class="reach-shape" text={shape.text()} at={at.moved(0.0, -28.0)}/>
-    if at != handle.anchor {
-      <line class="cord" x1={handle.anchor.x} y1={handle.anchor.y} x2={at.x} y2={at.y}/>
-    }
     <g
       class="handle"
       role="button"
@@ -40,7 +45,7 @@ pub view HandleView(handle: Handle, hung: Placed) {
           <rect x="-14" y="-7" width="28" height="14" rx="7"/>
           <path d="M-7 0h.1M7 0h.1"/>
         </g>
-        :tag(picture) => <Tag text={picture.shape().text()} at={Point { x: 0.0, y: 0.0 }}/>
+        :tag(picture) => <PictureTag picture={picture} is_marked={hints.step is some(step) and moved_by(step).has(picture)}/>
       }
     </g>
   </g>

@@ -8,7 +8,7 @@ import ../state/game
 import ../state/hand
 import ../state/hints
 import ../state/screen
-import ./handle { HandleView }
+import ./handle { Cord, HandleView }
 import ./marks { Marks }
 import ./pieces { Carried, Piece }
 import ./room { Floor, Frame, Gap, Gleam, Invitation }
@@ -64,6 +64,10 @@ view Foreground(scene: Scene) {
   } else if hand.shows_solved {
     <Gleam frame={scene.frame}/>
   } else if scene.hung is some(hung) {
-    for handle in handles_for(scene) { <HandleView handle={handle} hung={hung}/> }
+    handles = handles_for(scene)
+
+    // The cords come first, so that none crosses a tag's picture.
+    for handle in handles { <Cord handle={handle}/> }
+    for handle in handles { <HandleView handle={handle} hung={hung}/> }
   }
 }
