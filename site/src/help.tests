@@ -39,6 +39,14 @@ test "the help's sums are right" {
   expect tab.count(role(:dialog)) == 0
 }
 
+test "the help explains hints and near misses" {
+  tab = open_tab("/")
+  tab.click("How to play")
+  for words in ["on the way", "dead end", "Do it", "a hair too wide"] {
+    expect tab.has_text(role(:dialog), words)
+  }
+}
+
 test "sound stays off once it's turned off" {
   tab = open_tab("/")
   expect tab.attribute("Sound", "aria-pressed") == "true"

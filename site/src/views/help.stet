@@ -21,7 +21,7 @@ pub view Help(on.close) {
     <ul>
       <li>
         <b>"Dock. "</b>
-        "Drag a picture to a dot, or click one and then the other. The gold outline shows what it will rest against. A picture that's too small to pick up gets a tag to carry it by."
+        "Drag a picture to a dot, or click one and then the other. The gold outline shows what it will rest against. A picture that's too small to pick up gets a tag, which shows it and carries it."
       </li>
       <li>
         <b>"Group. "</b>
@@ -30,11 +30,19 @@ pub view Help(on.close) {
       <li><b>"Swap. "</b> "Drop a picture on the middle of one that's in the frame."</li>
       <li>
         <b>"Mind the gap. "</b>
-        "It shows its own shape. If you can build that from what's left, it will fit."
+        "It shows its own shape. If you can build that from what's left, it will fit. If it's too thin for that, your block is a hair too wide or too narrow, and the stage says which."
       </li>
       <li>
         <b>"Demands. "</b>
         "A picture with a crown has to be the largest, by area. Two with linked rings have to share some edge."
+      </li>
+      <li>
+        <b>"Hints. "</b>
+        "Press Hint, or H, to learn whether you're on the way, which means that the rest can be docked into your frame to solve the wall. At a dead end, it tells you whether one swap would mend it, or else how few pictures have to come down."
+      </li>
+      <li>
+        <b>"A step. "</b>
+        "Press again for one step, which is marked in blue. Pick up its piece and its dot stands out, or press “Do it”, which is a move that you can undo. A hint lasts until the board changes. Take as many as you like, since none is counted or saved."
       </li>
     </ul>
     <details>
