@@ -40,5 +40,9 @@ pub fn place_of(step: Step, stage: Stage, scene: Scene) -> Place? {
 pub fn destination_for(held: [Picture], step: Step) -> Destination? {
   :carry(group, destination) = step else return none
   if held == group { return destination }
-  if destination is :instead_of(other) and held == [other] { Destination.instead_of(group[0]) } else { none }
+  if destination is :instead_of(other) and held == [other] {
+    Destination.instead_of(group[0])
+  } else {
+    none
+  }
 }

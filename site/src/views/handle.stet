@@ -14,7 +14,9 @@ import ./wording { describe_hung, names }
 pub view Cord(handle: Handle) {
   (from, to) = (handle.anchor, handle.at)
 
-  if from != to { <line class="cord" x1={from.x} y1={from.y} x2={to.x} y2={to.y}/> }
+  if from != to {
+    <line class="cord" x1={from.x} y1={from.y} x2={to.x} y2={to.y}/>
+  }
 }
 
 // A brass clip picks up both of the parts that it joins, and a tag picks up its own small picture.
@@ -45,7 +47,10 @@ pub view HandleView(handle: Handle, hung: Placed) {
           <rect x="-14" y="-7" width="28" height="14" rx="7"/>
           <path d="M-7 0h.1M7 0h.1"/>
         </g>
-        :tag(picture) => <PictureTag picture={picture} is_marked={hints.step is some(step) and moved_by(step).has(picture)}/>
+        :tag(picture) => <PictureTag
+          picture={picture}
+          is_marked={hints.step is some(step) and moved_by(step).has(picture)}
+        />
       }
     </g>
   </g>

@@ -10,7 +10,9 @@ pub view Marks(step: Step, scene: Scene) {
   <g class="marks" aria-hidden="true">
     if place_of(step, screen.stage, scene) is some(place) {
       <Box class="marked-place" area={place.area}/>
-      if place.side is some(side) { <Box class="marked-side" area={bar(place.area, side)} rx="4"/> }
+      if place.side is some(side) {
+        <Box class="marked-side" area={bar(place.area, side)} rx="4"/>
+      }
     }
     for sprite in scene.sprites() if moved_by(step).has(sprite.picture) {
       <Box class="marked-picture" area={sprite.area}/>

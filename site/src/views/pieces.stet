@@ -50,10 +50,16 @@ view Labels(sprite: Sprite) {
     tag.moved(-3.0, -23.0)
   }
 
-  is_under_dots = hand.is_holding and hand.scene.on_floor(picture) is none and sprite.area.shorter_side() < labels_room
+  is_under_dots = hand.is_holding
+    and hand.scene.on_floor(picture) is none
+    and sprite.area.shorter_side() < labels_room
 
   <g class="labels" style.transform="translate({sprite.area.x}px, {sprite.area.bottom()}px)">
-    <g class="label-size" class.under-dots={is_under_dots} style.--fit={sprite.area.shorter_side() / labels_room}>
+    <g
+      class="label-size"
+      class.under-dots={is_under_dots}
+      style.--fit={sprite.area.shorter_side() / labels_room}
+    >
       <Tag text={shape} at={tag}/>
       for demand in game.wall.puzzle.demands if demand.pictures().has(picture) key demand {
         <Badge demand={demand} at={badge}/>

@@ -48,7 +48,9 @@ fn aim(event: PointerEvent) {
 view Backdrop(scene: Scene) {
   <Floor stage={screen.stage}/>
   <Frame area={scene.frame} shape={game.wall.puzzle.frame} molding={screen.stage.molding}/>
-  if scene.bare is some(bare) { <Gap bare={bare} outside={scene.frame.grown(screen.stage.molding)}/> }
+  if scene.bare is some(bare) {
+    <Gap bare={bare} outside={scene.frame.grown(screen.stage.molding)}/>
+  }
   if scene.hung is none and not hand.is_holding { <Invitation frame={scene.frame}/> }
 }
 

@@ -22,7 +22,10 @@ pub view Targets() {
   }
 
   // The hint's dot comes last, so that it's drawn on top.
-  for spot in hand.spots.sorted_by(it => it.destination == hints.destination) key describe(spot.destination) { <Dot spot={spot}/> }
+  for spot in hand.spots.sorted_by(it => it.destination == hints.destination)
+      key describe(spot.destination) {
+    <Dot spot={spot}/>
+  }
 }
 
 pub fn bar(target: Area, side: Side) -> Area {
