@@ -1,5 +1,6 @@
 // Whether what's in the frame can still become an answer, and if not, the least that would mend it.
-import ./answers { answers, splits }
+import ./answers { answers }
+import ./splits { splits }
 import ./block { Axis, Block }
 import ./edits
 import ./pictures { Picture }
