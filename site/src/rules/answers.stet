@@ -7,10 +7,11 @@ import ./puzzle { Puzzle, gap }
 import ./ratio { Ratio }
 import ./search_lemmas { fills_gap, fits, is_made_of, parts_into }
 import ./splits { cuts }
+import ./truth { is_answer }
 
 // A row of three is here twice, once for each two parts that could be docked first.
 pub fn answers(puzzle: Puzzle) -> List<Block> {
-  claim every block: Block { result.has(block) == puzzle.is_solved_by(block) }
+  claim every block: Block { result.has(block) == is_answer(puzzle, block) }
 
   fitting(puzzle.pictures, puzzle.frame).filter(block => puzzle.is_solved_by(block))
 }

@@ -23,23 +23,23 @@ pub fn dockings(hung: Block?, piece: Block) -> List<Block> {
   all_edges(block).filter_map(edge => edits.dock(block, piece, edge.side, edge.group))
 }
 
-pub fn is_on_the_way(puzzle: Puzzle, hung: Block?) -> Bool {
+pub fn can_be_finished(puzzle: Puzzle, hung: Block?) -> Bool {
   block = hung else return true
   used = block.pictures()
   next = puzzle.pictures.first_where(it => not used.has(it)) else return puzzle.is_solved_by(block)
-  dockings(block, :single(next)).any(docked => is_on_the_way(puzzle, docked))
+  dockings(block, :single(next)).any(docked => can_be_finished(puzzle, docked))
 }
 
 pub fn has_mending_swap(puzzle: Puzzle, hung: Block) -> Bool {
   pictures = hung.pictures()
   pictures.any(a => pictures.any(b => {
-    Int(a) < Int(b) and is_on_the_way(puzzle, edits.swapped(hung, a, b))
+    Int(a) < Int(b) and can_be_finished(puzzle, edits.swapped(hung, a, b))
   }))
 }
 
 // Whether putting down `count` of these pictures, one by one, can leave the frame on the way.
 pub fn can_mend_by(count: Int, pictures: [Picture], puzzle: Puzzle, hung: Block?) -> Bool {
-  if count == 0 { return is_on_the_way(puzzle, hung) }
+  if count == 0 { return can_be_finished(puzzle, hung) }
   (some(picture), some(block)) = (pictures.first(), hung) else return false
   can_mend_by(count - 1, pictures[1..], puzzle, edits.without(block, [picture]))
     or can_mend_by(count, pictures[1..], puzzle, block)

@@ -4,6 +4,7 @@ import ./board { Board, Destination }
 import ./edges { all_edges }
 import ./pictures { Picture }
 import ./puzzle { Puzzle }
+import ./truth { is_on_the_way, is_true }
 import ./verdict { Verdict, Ways }
 
 pub type Step = carry(group: List<Picture>, destination: Destination) | take_apart(List<Picture>)
@@ -12,6 +13,16 @@ pub type Hint { pub readonly board: Board, pub readonly verdict: Verdict, pub re
 
 // A solved wall has no hint.
 pub fn Hint.of(puzzle: Puzzle, board: Board) -> Hint? {
+  claim (result is none) == (board.hung is some(block) and puzzle.is_solved_by(block))
+  claim if result is some(hint) {
+    hint.board == board and is_true(hint.verdict, puzzle, board.hung)
+  }
+
+  // No hint docks a piece into a dead end.
+  claim if result is some(hint) and hint.step is :carry(_, :beside(_, _) | :empty_frame) {
+    is_on_the_way(puzzle, hint.step.made_on(board).hung)
+  }
+
   if board.hung is some(block) and puzzle.is_solved_by(block) { return none }
   ways = Ways(puzzle)
   verdict = ways.verdict(board.hung)
@@ -25,6 +36,8 @@ pub fn Hint.of(puzzle: Puzzle, board: Board) -> Hint? {
 }
 
 fn step_onward(ways: Ways, board: Board) -> Step {
+  claim result is :take_apart(_) or is_on_the_way(ways.puzzle, result.made_on(board).hung)
+
   // The floor's own order depends on how the player came to this board.
   pieces = board.floor.map(block => block.pictures()).sorted_by(piece => Int(piece[0]))
   groups = pieces.filter(piece => piece.size > 1)
@@ -37,6 +50,8 @@ fn step_onward(ways: Ways, board: Board) -> Step {
 
 // The first of these pieces that can go into the frame and leave it on the way, and where.
 fn first_docking(ways: Ways, board: Board, pieces: [List<Picture>]) -> Step? {
+  claim if result is some(step) { is_on_the_way(ways.puzzle, step.made_on(board).hung) }
+
   for piece in pieces {
     for destination in places_in(board.hung) {
       step = Step.carry(piece, destination)
@@ -64,5 +79,8 @@ fn Step.made_on(self, board: Board) -> Board {
 
 // Makes the step, unless the hint was given for another board.
 pub fn Hint.follow(self, edit board: Board) {
+  claim if old board != @board { identical(board, old board) }
+  claim if old board == @board { board == @step.made_on(@board) }
+
   if board == @board { board = @step.made_on(board) }
 }

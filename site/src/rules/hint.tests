@@ -1,5 +1,5 @@
 import random
-import ./by_hand { dockings, is_on_the_way }
+import ./by_hand { dockings, can_be_finished }
 import ./museum { exhibits }
 import ./notation { block_of, write }
 import ./samples { sample_board }
@@ -48,7 +48,7 @@ fn expect_right_step(puzzle: Puzzle, hint: Hint) {
   (before, after) = (hint.board, followed(hint))
   groups = before.floor.filter(block => block is :pair(_, _, _))
   fitting = groups.filter(
-    group => dockings(before.hung, group).any(docked => is_on_the_way(puzzle, docked))
+    group => dockings(before.hung, group).any(docked => can_be_finished(puzzle, docked))
   )
   [moved] = before.floor.filter(block => not after.floor.has(block)) else panic("one block moves")
   if fitting.is_empty() and not groups.is_empty() {
@@ -57,7 +57,7 @@ fn expect_right_step(puzzle: Puzzle, hint: Hint) {
   } else {
     expect groups.is_empty() or fitting.has(moved)
     expect dockings(before.hung, moved).any(docked => after.hung == docked)
-    expect is_on_the_way(puzzle, after.hung)
+    expect can_be_finished(puzzle, after.hung)
   }
 }
 

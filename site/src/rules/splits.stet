@@ -8,7 +8,7 @@ pub data Split { chosen: List<Picture>, rest: List<Picture> }
 
 // The split chooses those of the pictures that are in the part.
 pub spec fn Split.chooses(self, part: Block, pictures: [Picture]) -> Bool {
-  every picture: Picture {
+  @rest.size == pictures.count(picture => not has(part, picture)) and every picture: Picture {
     spec count = pictures.count_of(picture)
     (@chosen.count_of(picture), @rest.count_of(picture))
       == if has(part, picture) { (count, 0) } else { (0, count) }
@@ -31,8 +31,8 @@ pub fn splits(pictures: [Picture]) -> List<Split> {
       }
     }
 
-    found.push(Split { chosen: [first] + split.chosen, rest: split.rest })
     found.push(Split { chosen: split.chosen, rest: [first] + split.rest })
+    found.push(Split { chosen: [first] + split.chosen, rest: split.rest })
   }
 
   found

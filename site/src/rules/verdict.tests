@@ -1,4 +1,4 @@
-import ./by_hand { can_mend_by, has_mending_swap, is_on_the_way }
+import ./by_hand { can_mend_by, has_mending_swap, can_be_finished }
 import ./museum { exhibits }
 import ./notation
 import ./samples { sample_board }
@@ -35,14 +35,14 @@ test "it makes no difference which two parts of a row were docked first" {
 fn expect_true_verdict(puzzle: Puzzle, seed: u32) {
   hung = sample_board(puzzle.pictures, seed).hung else return
   match Ways(puzzle).verdict(hung) {
-    :on_the_way => expect is_on_the_way(puzzle, hung)
+    :on_the_way => expect can_be_finished(puzzle, hung)
     :swap(a, b) => {
-      expect not is_on_the_way(puzzle, hung) and hung.pictures().has(a) and hung.pictures().has(b)
-      expect is_on_the_way(puzzle, edits.swapped(hung, a, b))
+      expect not can_be_finished(puzzle, hung) and hung.pictures().has(a) and hung.pictures().has(b)
+      expect can_be_finished(puzzle, edits.swapped(hung, a, b))
     }
     :take_down(pictures) => {
-      expect not is_on_the_way(puzzle, hung) and not has_mending_swap(puzzle, hung)
-      expect is_on_the_way(puzzle, edits.without(hung, pictures))
+      expect not can_be_finished(puzzle, hung) and not has_mending_swap(puzzle, hung)
+      expect can_be_finished(puzzle, edits.without(hung, pictures))
       expect not can_mend_by(pictures.size - 1, hung.pictures(), puzzle, hung)
     }
   }
