@@ -98,14 +98,7 @@ fn fitting_with(part: Block, others: [Picture], shape: Ratio) -> List<Block> {
     some(:above(bare)) => (Axis.column, bare)
   }
 
-  fillers = fitting(others, bare)
-  prove every way: Axis, other: Block {
-    if is_made_of(other, others) and fills_gap(other, way, left_bare) {
-      way == axis and fillers.has(other)
-    }
-  }
-
-  found = docked_to_each(part, axis, fillers)
+  found = docked_to_each(part, axis, fitting(others, bare))
   prove every block: Block {
     if block is :pair(way, first, second) and fits(block, shape) {
       (first != part or fills_gap(second, way, left_bare))

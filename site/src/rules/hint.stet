@@ -32,6 +32,10 @@ pub fn Hint.of(puzzle: Puzzle, board: Board) -> Hint? {
     :take_down(pictures) => :carry([pictures[0]], :floor)
   }
 
+  prove if step is :carry(_, :beside(_, _) | :empty_frame) {
+    verdict == :on_the_way and is_on_the_way(puzzle, step.made_on(board).hung)
+  }
+
   Hint { board, verdict, step }
 }
 

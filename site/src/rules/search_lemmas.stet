@@ -28,19 +28,14 @@ pub proof fn one_picture_is_single(block: Block, pictures: [Picture]) {
     :single(picture) => {
       prove pictures.count_of(picture) == 1
       count_of_positive(pictures, pictures[0])
-      if pictures.size > 1 {
-        count_of_positive(pictures, pictures[1])
-        count_of_repeated(pictures, 0, 1)
-      }
     }
     :pair(_, first, second) => {
       prove pictures.count_of(any_of(first)) == 1 and pictures.count_of(any_of(second)) == 1
-      prove any_of(first) != any_of(second)
     }
   }
 }
 
-// The pictures of whichever part doesn't have this one.
+// Whichever part doesn't have this one.
 pub spec fn part_without(block: Block, picture: Picture) -> Block {
   :pair(_, first, second) = block else return block
   if has(first, picture) { second } else { first }
@@ -113,7 +108,6 @@ proof fn one_shape_fills(a: Proportions, b: Proportions, other: Proportions, who
   require add_up(a, b, whole) and add_up(a, other, whole)
   claim b.width * other.height == b.height * other.width
 
-  (spare, scale) = (a.height * whole.width - a.width * whole.height, a.height * whole.height)
-  prove b.width * scale == b.height * spare and other.width * scale == other.height * spare
+  scale = a.height * whole.height
   prove b.width * other.height * scale == b.height * other.width * scale
 }

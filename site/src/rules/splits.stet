@@ -71,10 +71,6 @@ pub fn cuts(pictures: [Picture]) -> List<Split> {
   } by {
     part = part_without(block, first)
     prove not has(part, first) and pictures[1..].count_of(any_of(part)) == 1
-    prove any split in others {
-      split.chooses(part, pictures[1..]) and not split.chosen.is_empty()
-    }
-
     prove any cut in found { cut.chooses(part, pictures) }
     prove every cut in found {
       if cut.chooses(part, pictures) { parts_into(block, cut.chosen, cut.rest) }

@@ -96,7 +96,6 @@ proof fn orders_tell(part: Block, wanted: [Order], whole: Block, found: [Order])
     }
   } by {
     sides.sides_are_opposite(part, a, b)
-    sides.sides_are_opposite(whole, b, a)
     prove every axis: Axis {
       (not wanted.has(Order { first: a, axis, second: b })
           or found.has(Order { first: a, axis, second: b }))
@@ -153,7 +152,6 @@ fn Ways.fewest_to_take_down(self, hung: Block) -> List<Picture> {
   var fewest = pictures
   choices = splits(pictures)
   for at, split in choices {
-    invariant is_on_the_way(@puzzle, edits.without(hung, fewest))
     invariant every done in choices[..at], part: Block {
       if is_kept_in(part, hung) and is_on_the_way(@puzzle, part) and done.chooses(part, pictures) {
         fewest.size <= done.rest.size
@@ -167,8 +165,6 @@ fn Ways.fewest_to_take_down(self, hung: Block) -> List<Picture> {
     if is_kept_in(part, hung) and is_on_the_way(@puzzle, part) {
       fewest.size <= pictures.count(picture => not has(part, picture))
     }
-  } by {
-    prove any split in choices { split.chooses(part, pictures) }
   }
 
   fewest
