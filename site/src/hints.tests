@@ -94,6 +94,17 @@ test "an old save's count of hints is ignored, and another tab's move takes the 
   expect tab.texts(css(".tally")) == ["1/24"]
 }
 
+test "asking neither mends nor sets aside a damaged save, and doesn't begin a new one" {
+  saved: Text? = each(none, `{"5": {"hung": "dunes", "floor": 7}}`, `{"5": {"hu`)
+  tab = open_blank_tab()
+  tab.store(:local, "walls", saved)
+  tab.visit("/?wall=5")
+  keys = tab.stored_keys(:local)
+  ask_for_step(tab)
+  expect hint(tab).size == 2
+  expect tab.stored(:local, "walls") == saved and tab.stored_keys(:local) == keys
+}
+
 test "Do it moves nothing if another tab has changed the board unheard" {
   tab = open_hung("5", "balloon / dunes / lighthouse")
   ask_for_step(tab)

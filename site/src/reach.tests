@@ -68,8 +68,10 @@ test "only a handle that had to move aside has a cord" {
 test "on a phone, crowded dots leave most of each picture in sight" {
   (key, hung) = crowded[0]
   tab = open_saved(key, SavedWall { hung }, (390, 800))
+  is_asked_first = each(true, false)
+  if is_asked_first { tab.tap("Hint") }
   tab.tap("Tag for the Sailboat")
-  tab.tap("Hint")
+  if not is_asked_first { tab.tap("Hint") }
   expect hint(tab) == ["A dead end. 3 pictures have to come down."]
   faces = tab.bounding_boxes(css(".face"))
   expect faces.all(face => face.width < 12.0)
@@ -86,19 +88,27 @@ fn shared_area(a: BoundingBox, b: BoundingBox) -> F64 {
   max(across, 0.0) * max(down, 0.0)
 }
 
-test "a tap just outside a crowded dot's small face still docks there" {
+test "a tap just outside a crowded dot's small face still chooses that dot" {
   set_time_limit(3m)
   rest = block_of("heron | fish | train | whale")
   tab = open_saved("20", SavedWall { hung: write(rest) }, (390, 800))
   for edge in edges.all_edges(rest) {
-    tab.tap("Sailboat")
-    dot = tab.bounding_box(describe(:beside(edge.side, edge.group)))
-    tab.finger_down(css("html"), dot.x + dot.width / 2.0 + 4.5, dot.y + dot.height / 2.0)
-    tab.finger_up()
     docked = edits.dock(rest, :single(:boat), edge.side, edge.group) else panic("it's an edge")
-    expect (tab.stored(:local, "walls") else "").contains("\"hung\":\"{write(docked)}\"")
-    tab.press("ctrl+z")
+    expect_tap_makes(tab, describe(:beside(edge.side, edge.group)), write(docked))
   }
+
+  for picture in rest.pictures() {
+    expect_tap_makes(tab, describe(:instead_of(picture)), write(edits.swapped(rest, picture, :boat)))
+  }
+}
+
+fn expect_tap_makes(tab: BrowserTab, dot: Str, hung: Str) {
+  tab.tap("Sailboat")
+  box = tab.bounding_box(dot)
+  tab.finger_down(css("html"), box.x + box.width / 2.0 + 4.5, box.y + box.height / 2.0)
+  tab.finger_up()
+  expect (tab.stored(:local, "walls") else "").contains("\"hung\":\"{hung}\"")
+  tab.press("ctrl+z")
 }
 
 test "a tap on either dot of a thin group on a phone's floor docks on that side" {
