@@ -60,14 +60,16 @@ The brief leaves some things open, and these are the choices that were made.
   surprises, each by rising number. A saved entry that names no wall is passed over, and so is one
   such as "small-07", which isn't the key that its wall is saved under.
 - Opening the catalog changes nothing that's saved. Its count is of the 24 numbered walls.
-- On a phone the dots are drawn smaller, but reach as far. In a window of 390 by 800, the stage,
-  "Fill the frame", the hint and the buttons are in sight together. The other goals may need a scroll.
+- On a phone the dots are drawn smaller, and crowded ones smaller still, but they reach as far. While
+  they show, a small picture in the frame hides its labels.
+- In a window of 390 by 800, the stage, "Fill the frame", the hint and the buttons are in sight
+  together. The rest of the placard may need a scroll.
 
 ### Hints
 
-The frame is *on the way* if the other pictures can be docked into it, one by one, to solve the wall,
-with nothing in it taken out or swapped. Any answer counts, and so do the demands. An empty frame is
-on the way, and how the floor is grouped makes no difference.
+The frame is *on the way* if the other pictures can be docked into it, one by one, to solve the
+wall, with nothing in it taken out or swapped. Any answer counts, and so do the demands. An empty
+frame is on the way, and how the floor is grouped makes no difference.
 
 The first press gives the first of these verdicts that's true, and the second adds its step.
 
@@ -134,6 +136,19 @@ The judge:
   board records its block, and saving an unsolved one leaves that wall's solution as it was. Reading
   and writing the saved text are only tested.
 
+Hints:
+
+- The search finds every block that the judge accepts for a wall, and no other.
+- Every unsolved board's verdict is true, and a solved board gets none. It's "on the way" exactly
+  when the frame is empty, or some answer has every two of the frame's pictures on the same sides of
+  each other. Otherwise it's "one swap" exactly when a swap would bring that about. Otherwise the
+  number is the fewest pictures whose removal would.
+- A step that docks or hangs a piece leaves the frame on the way.
+- Following a hint leaves any board but its own as it was.
+
+That such an answer can always be reached by the dots, one picture at a time, is only tested. So are
+which step is chosen, that there always is one, and that the steps solve the wall within their limit.
+
 The list of unfinished walls:
 
 - It has each saved surprise and daily wall that counts as unfinished, once, apart from today's.
@@ -167,6 +182,14 @@ is made. A board that's read from a save is checked to have each picture once.
 - That what a screen reader is told of a picture, a clip or a tag is what Chromium draws. This is
   tried on a random board of each wall, through a move, Undo and Redo. The tests read each
   `aria-description`, and no real screen reader has been tried.
+- That a verdict agrees with trying every dot with every picture, on random boards of all 24 walls
+  and of small and medium surprises. Steps are checked that way too, on walls of up to six pictures.
+- That following the steps solves a wall in two for each picture at most. This is tried on random
+  boards of all 24 walls and of surprises, and on every full frame of three small walls.
+- That a board gets the same hint after a reload, what a hint says and marks, when it goes, and that
+  asking saves nothing. The tests see that it's put in a status, which a screen reader should read.
+- That at 390 by 800 the stage, "Fill the frame", the hint and the buttons are in sight, on a random
+  board of each wall. On one crowded board, every dot is tapped just outside its smaller face.
 - That the frame has room, in windows from 320 by 256 pixels up.
 - That an address keeps its wall. The 24 numbered walls, 200 surprises of each size and a year of
   daily walls are pinned.
@@ -177,15 +200,17 @@ is made. A board that's read from a save is checked to have each picture once.
 - Dragging, touch, keys, undo, hints and addresses, with two tabs too, even where one misses the
   other's save. All 24 walls are played to their end in Chromium.
 
-Nothing tests how the sounds sound, or the animations.
+Nothing tests how the sounds sound, or the animations. A hint's speed was measured by hand, in
+Chromium on a desktop. It took 0.13 s on wall 24, the only one with seven pictures, and 0.05 s at
+most on three walls of six. Each hint searches afresh, and a wall of eight would take far longer.
 
 ## The code
 
 | In site/ | What it has |
 |-|-|
-| src/rules/ | The puzzle, in whole numbers, with nearly all the claims. Start at layout.stet. What the claims mean by a block, a side and a move is in meaning.stet, sides.stet and moves.stet |
-| src/scene/ | Where pictures, handles and dots are drawn, and which dot a pointer means |
-| src/state/ | The game, the hand, dragging, keys, saving and the list of unfinished walls |
+| src/rules/ | The puzzle, in whole numbers, with nearly all the claims. Start at layout.stet. What the claims mean by a block, a side and a move is in meaning.stet, sides.stet and moves.stet. Hints start at hint.stet, and truth.stet says what a true verdict is |
+| src/scene/ | Where pictures, handles, dots and a hint's marks are drawn, and which dot a pointer means |
+| src/state/ | The game, the hand, dragging, keys, the hint, saving and the list of unfinished walls |
 | src/views/ | The stage, the placard and the dialogs, each with its style sheet |
 | public/pictures/ | The eighteen pictures |
 
