@@ -98,7 +98,11 @@ test "a tap just outside a crowded dot's small face still chooses that dot" {
   }
 
   for picture in rest.pictures() {
-    expect_tap_makes(tab, describe(:instead_of(picture)), write(edits.swapped(rest, picture, :boat)))
+    expect_tap_makes(
+      tab,
+      describe(:instead_of(picture)),
+      write(edits.swapped(rest, picture, :boat)),
+    )
   }
 }
 

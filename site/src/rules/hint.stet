@@ -20,7 +20,7 @@ pub fn Hint.of(puzzle: Puzzle, board: Board) -> Hint? {
 
   // No hint docks a piece into a dead end.
   claim if result is some(hint) and hint.step is :carry(_, :beside(_, _) | :empty_frame) {
-    is_on_the_way(puzzle, hint.step.made_on(board).hung)
+    stays_on_the_way(puzzle, board, hint.step)
   }
 
   if board.hung is some(block) and puzzle.is_solved_by(block) { return none }
@@ -32,15 +32,17 @@ pub fn Hint.of(puzzle: Puzzle, board: Board) -> Hint? {
     :take_down(pictures) => :carry([pictures[0]], :floor)
   }
 
-  prove if step is :carry(_, :beside(_, _) | :empty_frame) {
-    verdict == :on_the_way and is_on_the_way(puzzle, step.made_on(board).hung)
-  }
-
   Hint { board, verdict, step }
 }
 
+spec fn stays_on_the_way(puzzle: Puzzle, board: Board, step: Step) -> Bool {
+  opaque
+
+  is_on_the_way(puzzle, step.made_on(board).hung)
+}
+
 fn step_onward(ways: Ways, board: Board) -> Step {
-  claim result is :take_apart(_) or is_on_the_way(ways.puzzle, result.made_on(board).hung)
+  claim result is :take_apart(_) or stays_on_the_way(ways.puzzle, board, result)
 
   // The floor's own order depends on how the player came to this board.
   pieces = board.floor.map(block => block.pictures()).sorted_by(piece => Int(piece[0]))
@@ -54,7 +56,7 @@ fn step_onward(ways: Ways, board: Board) -> Step {
 
 // The first of these pieces that can go into the frame and leave it on the way, and where.
 fn first_docking(ways: Ways, board: Board, pieces: [List<Picture>]) -> Step? {
-  claim if result is some(step) { is_on_the_way(ways.puzzle, step.made_on(board).hung) }
+  claim if result is some(step) { stays_on_the_way(ways.puzzle, board, step) }
 
   for piece in pieces {
     for destination in places_in(board.hung) {
