@@ -27,6 +27,8 @@ been tried only in Chromium.
 - **Demands.** A picture with a crown has to be the largest. Two with linked rings have to touch.
 - **Hints.** Press Hint, or H, to learn whether your frame is on the way or at a dead end. Press it
   again for one step, which is marked on the stage. Make it yourself, or press "Do it".
+- **Postcards.** When a wall is finished, "Save a postcard" downloads it as a PNG, to print at six
+  inches by four or to send to a friend.
 - **Keys.** Tab and Enter pick up, the arrows aim, Enter docks and Escape puts back. "How to play"
   lists the rest.
 
@@ -63,7 +65,11 @@ The brief leaves some things open, and these are the choices that were made.
 - On a phone the dots are drawn smaller, and crowded ones smaller still, but they reach as far. While
   they show, a small picture in the frame hides its labels.
 - In a window of 390 by 800, the stage, "Fill the frame", the hint and the buttons are in sight
-  together. The rest of the placard may need a scroll.
+  together. So are "Next wall" and "Save a postcard". The rest of the placard may need a scroll, and
+  in a smaller window so may any of it.
+- A picture's shape label is in its bottom left corner. If a clip or a tag would cover it there, it
+  moves to a clear corner, or else to any clear place on the picture. If there's none, it goes where
+  it's least covered. Clips, crowns and rings don't move for it.
 
 ### Hints
 
@@ -90,8 +96,9 @@ These must always hold:
 
 And the rest:
 
-- Hints are unlimited, on every unsolved wall, and come within half a second. Further presses add
-  nothing. The same board always gets the same step, whatever the order of the blocks on its floor.
+- Hints are unlimited, on every unsolved wall. On a desktop they come within half a second, and a
+  phone may take longer. Further presses add nothing. The same board always gets the same step,
+  whatever the order of the blocks on its floor.
 - "Do it" is an ordinary move, which is saved, can be undone and can solve the wall.
 - A hint goes when the board changes, by a move, Undo, Redo, Start over or another tab, and when the
   player leaves the wall. It doesn't come back with the board.
@@ -102,6 +109,29 @@ And the rest:
 - A screen reader is told the verdict and the step as they appear.
 - Asking saves nothing. An old save's count of hints is ignored, and the rest of it is kept.
 - If a press finds that another tab has moved the pictures, it shows that board, and gives no hint.
+
+### Postcards
+
+These must always hold:
+
+- A postcard shows the arrangement that was in the frame at the press, under that wall's name.
+- Making one changes nothing: not the board, Undo, Redo or what's saved.
+
+And the rest:
+
+- "Save a postcard" is offered exactly when the placard says "Not a gap in sight.". "Next wall" is
+  the main button.
+- Each press downloads one PNG, named after the wall's address, as in `wall-small-27.png`. Holding a
+  key down is one press.
+- It's 1800 pixels wide and 1200 high, in any window, and no pixel is transparent. It has only the
+  pictures, with no frame, labels, crowns, rings or clips.
+- The wall is as large as fits, and is never turned. One that isn't 3:2 is in the middle, between
+  two margins of the placard's cream.
+- Each edge is put on the nearest whole pixel, so that no hairline shows. A picture's width or
+  height can therefore be off by less than a pixel.
+- If it can't be made, nothing is downloaded, and the placard and a screen reader say "The postcard
+  couldn't be made." They do so even if the player has moved on since the press. That goes at the
+  next try, or when the board or the wall changes.
 
 ### What's proved
 
