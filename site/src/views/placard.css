@@ -48,6 +48,9 @@ ul { display: grid; gap: 11px; margin: 0; padding: 0; list-style: none }
 .news { display: grid; flex: none; align-content: center; gap: 10px; min-height: 92px }
 .news:empty { min-height: 0; margin-top: calc(-1 * var(--gap)) }
 .news p { margin: 0 }
+.offers { display: flex; flex-wrap: wrap; gap: 8px }
+.offers button { flex: 1 1 9rem }
+.failure { margin: 0; color: #a32a1e; font-weight: 600; line-height: 1.25 }
 .lesson { font: italic 1rem/1.4 var(--font-heading); color: #4f4636 }
 
 /* The hint is below the buttons, so that Hint stays under the pointer for a second press. */
@@ -59,7 +62,7 @@ footer { display: flex; flex-direction: column; margin: 0 -8px -10px; padding-to
 
   /* The buttons stay within reach, however little of the placard shows below the stage. */
   footer { position: sticky; bottom: 0; margin-bottom: 0; padding-block: 4px; background: var(--paper) }
-  hgroup, .news:has(h3), .goal:has(img) { order: -1 }
+  hgroup, .news:has(h3), .failure, .goal:has(img) { order: -1 }
 
   /* "Fill the frame" comes first, where neither the buttons nor a hint will cover it. */
   .goal:nth-child(2) { order: -2 }

@@ -2,6 +2,7 @@
 import icons { Icon }
 import ../state/game
 import ../state/hand
+import ../state/postcards
 import ../state/travel
 import ./goals { Goal, goals }
 import ./hint { HintButton, HintPanel }
@@ -22,13 +23,21 @@ pub view Placard() {
         <Holding/>
       } else if hand.shows_solved {
         <h3>"Not a gap in sight."</h3>
-        <button id="next-wall" class="primary" on.click={travel.to_next()}>
-          "Next wall" <Icon name={icons.arrow_right}/>
-        </button>
+        <div class="offers">
+          <button id="next-wall" class="primary" on.click={travel.to_next()}>
+            "Next wall" <Icon name={icons.arrow_right}/>
+          </button>
+          <button on.click={postcards.save()}>
+            <Icon name={icons.download}/> "Save a postcard"
+          </button>
+        </div>
       } else if titles.lesson(game.id) is some(lesson) {
         <p class="lesson">{lesson}</p>
       }
     </div>
+    if postcards.has_failed {
+      <p class="failure" role="alert">"The postcard couldn't be made."</p>
+    }
     <footer>
       <div class="buttons">
         if hand.is_holding { <HoldingButtons/> } else { <Tools/> }
