@@ -39,10 +39,10 @@ test "the help's sums are right" {
   expect tab.count(role(:dialog)) == 0
 }
 
-test "the help explains hints and near misses" {
+test "the help explains hints, near misses and postcards" {
   tab = open_tab("/")
   tab.click("How to play")
-  for words in ["on the way", "dead end", "Do it", "a hair too wide"] {
+  for words in ["on the way", "dead end", "Do it", "a hair too wide", "Save a postcard"] {
     expect tab.has_text(role(:dialog), words)
   }
 }

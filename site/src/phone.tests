@@ -1,8 +1,11 @@
 // What's in sight on a phone, and in other small windows.
-import test_tabs { BoundingBox, BrowserTab, css }
+import test_tabs { BoundingBox, BrowserTab, css, role }
 import ./playing { ask_for_step, hint, is_solved, open_saved, windows }
 import ./rules/museum { exhibits }
+import ./rules/notation { write }
+import ./rules/postcard { Cell }
 import ./rules/samples { sample_board }
+import ./state/painter { Painter }
 import ./state/saved { SavedWall }
 
 with test_tabs
@@ -94,4 +97,37 @@ test "in a low window, a hint is brought into sight" {
     tab.press("h")
     expect is_in((window.0, window.1 + 1), tab.bounding_box(css("#hint")))
   }
+}
+
+type Broken {}
+
+Broken is Painter {
+  fn paint(self, _cells: List<Cell>) -> Painter.paint { :spoiled }
+}
+
+fn expect_clear_of_the_footer(tab: BrowserTab, window: (Int, Int), target: Str) {
+  box = tab.bounding_box(target)
+  expect is_in(window, box) and not box.overlaps(tab.bounding_box(css("footer")))
+}
+
+test "a finished wall's buttons and a postcard's failure are in sight" with Painter = Broken {} {
+  set_time_limit(2m)
+  (number, window) = (each(8, 22, 24), each(phone, (1280, 800)))
+  tab = open_saved("{number}", SavedWall { hung: write(exhibits[number - 1].wall.answer) }, window)
+  for target in ["Next wall", "Save a postcard"] { expect_clear_of_the_footer(tab, window, target) }
+  if window == phone { expect_all_in_sight(tab) }
+
+  tab.click("Save a postcard")
+  for target in ["Next wall", "Save a postcard", role(:alert)] {
+    expect_clear_of_the_footer(tab, window, target)
+  }
+
+  if window == phone { expect_all_in_sight(tab) }
+}
+
+test "in a low window, a postcard's failure is brought into sight" with Painter = Broken {} {
+  window = each((320, 640), (1280, 480), (844, 390))
+  tab = open_saved("24", SavedWall { hung: write(exhibits[23].wall.answer) }, window)
+  tab.click("Save a postcard")
+  expect_clear_of_the_footer(tab, window, role(:alert))
 }

@@ -44,6 +44,10 @@ pub view Help(on.close) {
         <b>"A step. "</b>
         "Press again for one step, which is marked in blue. Pick up its piece and its dot stands out, or press “Do it”, which is a move that you can undo. A hint lasts until the board changes. Take as many as you like, since none is counted or saved."
       </li>
+      <li>
+        <b>"Postcards. "</b>
+        "When a wall is finished, “Save a postcard” downloads its pictures as you hung them. It's a PNG, to print at six inches by four or to send to a friend."
+      </li>
     </ul>
     <details>
       <summary>"With a keyboard"</summary>

@@ -50,7 +50,9 @@ ul { display: grid; gap: 11px; margin: 0; padding: 0; list-style: none }
 .news p { margin: 0 }
 .offers { display: flex; flex-wrap: wrap; gap: 8px }
 .offers button { flex: 1 1 9rem }
-.failure { margin: 0; color: #a32a1e; font-weight: 600; line-height: 1.25 }
+
+/* Its scroll margin clears the buttons, where they keep to the window's bottom. */
+.failure { margin: 0; color: #a32a1e; font-weight: 600; line-height: 1.25; scroll-margin-bottom: 56px }
 .lesson { font: italic 1rem/1.4 var(--font-heading); color: #4f4636 }
 
 /* The hint is below the buttons, so that Hint stays under the pointer for a second press. */

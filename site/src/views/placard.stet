@@ -35,9 +35,7 @@ pub view Placard() {
         <p class="lesson">{lesson}</p>
       }
     </div>
-    if postcards.has_failed {
-      <p class="failure" role="alert">"The postcard couldn't be made."</p>
-    }
+    if postcards.has_failed { <PostcardFailure/> }
     <footer>
       <div class="buttons">
         if hand.is_holding { <HoldingButtons/> } else { <Tools/> }
@@ -46,6 +44,16 @@ pub view Placard() {
       <HintPanel/>
     </footer>
   </aside>
+}
+
+view PostcardFailure() {
+  // In a low window it may be below the fold.
+  task come_into_sight {
+    await next_draw()
+    Window.scroll_into_view("postcard-failure")
+  }
+
+  <p id="postcard-failure" class="failure" role="alert">"The postcard couldn't be made."</p>
 }
 
 view Tools() {
