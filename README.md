@@ -69,7 +69,7 @@ The brief leaves some things open, and these are the choices that were made.
   in a smaller window so may any of it.
 - A picture's shape label is in its bottom left corner. If a clip or a tag would cover it there, it
   moves to a clear corner, or else to any clear place on the picture. If there's none, it goes where
-  it's least covered. Clips, crowns and rings don't move for it.
+  it's least covered. A crown or rings go with it, and the clips stay where they are.
 
 ### Hints
 

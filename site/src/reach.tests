@@ -58,6 +58,38 @@ test "a picture's label stays on it, and hides under half of it" {
   }
 }
 
+fn expect_no_label_under_a_handle(tab: BrowserTab, pictures: [Picture]) {
+  handles = tab.bounding_boxes(css(".clip rect, .handle .card"))
+  expect handles.size >= pictures.size - 1
+  for picture in pictures {
+    label = tab.bounding_box(css("#piece-{picture.name} .tag rect"))
+    expect handles.all(handle => not handle.overlaps(label))
+  }
+}
+
+test "the Peaks' label moves out from under a clip, and each clip can still be picked up" {
+  hung = "((teapot | peaks) / whale) | cat"
+  tab = open_saved("23", SavedWall { hung }, windows[each(0..windows.size)])
+  expect tab.texts(css("#piece-peaks .tag")) == ["3:2"]
+  expect_no_label_under_a_handle(tab, block_of(hung).pictures())
+  for seam in edges.seams(block_of(hung)) {
+    tab.click("Clip for {names(seam.pictures())}")
+    expect held(tab) == seam.pictures().size
+    tab.press("escape")
+  }
+
+  // It doesn't hop back when the clips go.
+  label = tab.bounding_box(css("#piece-peaks .tag rect"))
+  tab.click("Dunes")
+  expect tab.count(css(".clip")) == 0 and tab.bounding_box(css("#piece-peaks .tag rect")) == label
+}
+
+test "no handle hides a label on a crowded wall" {
+  (key, hung) = crowded[each(0..crowded.size)]
+  tab = open_saved(key, SavedWall { hung }, windows[each(0..windows.size)])
+  expect_no_label_under_a_handle(tab, block_of(hung).pictures())
+}
+
 test "only a handle that had to move aside has a cord" {
   (key, hung) = crowded[0]
   tab = open_saved(key, SavedWall { hung }, (390, 800))

@@ -23,6 +23,13 @@ pub fn Area.distance(self, point: Point) -> F64 {
   point.distance(Point { x: point.x.clamp(@x, @right()), y: point.y.clamp(@y, @bottom()) })
 }
 
+// How much of the two overlaps.
+pub fn Area.shared_with(self, other: Area) -> F64 {
+  across = min(@right(), other.right()) - max(@x, other.x)
+  down = min(@bottom(), other.bottom()) - max(@y, other.y)
+  max(across, 0.0) * max(down, 0.0)
+}
+
 pub fn Area.grown(self, margin: F64) -> Area {
   Area {
     x: @x - margin,

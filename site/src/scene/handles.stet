@@ -22,6 +22,15 @@ pub type HandleKind = clip(Axis) | tag(Picture)
 // `anchor` is the middle of its seam or its picture. It's there too, unless it would be in the way.
 pub data Handle { key group: List<Picture>, kind: HandleKind, anchor: Point, at: Point }
 
+// What it hides, with its outline.
+pub fn Handle.area(self) -> Area {
+  match @kind {
+    :clip(:row) => around(@at, 29.0, 15.0)
+    :clip(:column) => around(@at, 15.0, 29.0)
+    :tag(_) => around(@at, 27.0, 29.0)
+  }
+}
+
 pub fn handles_for(scene: Scene) -> List<Handle> {
   hung = scene.hung else return []
   var handles = List<Handle>()

@@ -17,6 +17,7 @@ pub data Stage {
   baseboard: F64,
   floor: Area,
   blocks_in_a_row: Int,
+  label_scale: F64,
 }
 
 // The stage's point under a pixel of an element of this size, in which it stands at the bottom
@@ -34,6 +35,7 @@ pub const wide_stage = Stage {
   baseboard: 640.0,
   floor: Area { x: 24.0, y: 556.0, width: 872.0, height: 140.0 },
   blocks_in_a_row: 8,
+  label_scale: 1.0,
 }
 
 pub const narrow_stage = Stage {
@@ -44,6 +46,7 @@ pub const narrow_stage = Stage {
   baseboard: 380.0,
   floor: Area { x: 8.0, y: 334.0, width: 384.0, height: 144.0 },
   blocks_in_a_row: 4,
+  label_scale: 0.8,
 }
 
 const floor_spacing = 20.0

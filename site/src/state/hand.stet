@@ -4,6 +4,7 @@ import ../rules/board { Board, Destination }
 import ../rules/edits { Side }
 import ../rules/pictures { Picture }
 import ../scene/geometry { Point }
+import ../scene/handles { handles_for }
 import ../scene/scene { Scene }
 import ../scene/spots { Spot, aimed_at, next_toward, spots_for }
 import ./game
@@ -19,6 +20,7 @@ pub live shows_solved = game.is_solved and not @is_holding
 // The board as it's shown, with what's held taken down to the floor and the rest closed up.
 pub live shown = after_carrying(game.board, @held, :floor)
 pub live scene = Scene(screen.stage, game.wall.puzzle.frame, @shown)
+pub live handles = handles_for(@scene)
 pub live spots = if @is_holding { spots_for(@scene, @held) } else { List<Spot>() }
 
 // The block that would come of putting what's held where it's aimed.

@@ -1,3 +1,4 @@
+.demand { transition: transform var(--glide) }
 .disc { fill: var(--ink); stroke: var(--paper); transition: fill 0.3s }
 .met .disc { fill: var(--met) }
 .crown { fill: var(--glow) }

@@ -8,7 +8,7 @@ pub view Badge(demand: Demand, at: Point) {
   <g
     class="demand"
     class.met={hand.shown.hung is some(block) and is_met(demand, lay_out(block))}
-    transform="translate({at.x} {at.y})"
+    style.transform="translate({at.x}px, {at.y}px)"
   >
     <circle class="disc" r="11"/>
     match demand {

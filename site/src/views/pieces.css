@@ -1,5 +1,5 @@
 .piece { cursor: grab; outline: none }
-.artwork { transition: transform var(--glide) }
+.artwork, .shape { transition: transform var(--glide) }
 .on-floor { filter: drop-shadow(0 0 1px #fffaf0) drop-shadow(0 4px 4px #0008) }
 .piece[aria-pressed="true"] {
   filter: drop-shadow(0 0 2px var(--glow)) drop-shadow(0 0 2px var(--glow))
@@ -14,10 +14,7 @@
   pointer-events: none;
   transition: transform var(--glide), opacity 0.5s;
 }
-.label-size { scale: min(1, var(--fit)) }
 @media (width < 860px), (height < 480px) {
-  .label-size { scale: min(0.8, var(--fit)) }
-
   /* Between its labels and the dots, nothing would show of a small picture. */
   .under-dots { opacity: 0 }
 }

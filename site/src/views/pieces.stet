@@ -1,16 +1,17 @@
 // The pictures on the stage, and how they're picked up.
 import ../rules/pictures { Picture }
-import ../scene/geometry { Point }
+import ../scene/labels { labels_room, place_labels }
 import ../scene/placed { Sprite }
 import ../scene/scene { Scene }
 import ../state/activation
 import ../state/drag
 import ../state/game
 import ../state/hand
+import ../state/screen
 import ./artwork { Artwork }
 import ./badge { Badge }
 import ./box { Box }
-import ./tag { Tag, tag_width }
+import ./tag { Tag }
 import ./wording { describe_picture }
 
 pub view Piece(sprite: Sprite) {
@@ -36,33 +37,18 @@ pub view Piece(sprite: Sprite) {
   </g>
 }
 
-// On a picture that's narrower or lower than this, the labels shrink so as not to hide it.
-const labels_room = 35.0
-
-// They sit in the picture's bottom left corner, and run along its longer side.
 view Labels(sprite: Sprite) {
   picture = sprite.picture
-  shape = picture.shape().text()
-  tag = Point { x: tag_width(shape) / 2.0 + 3.0, y: -12.0 }
-  badge = if picture.width > picture.height {
-    tag.moved(29.0, -2.0)
-  } else {
-    tag.moved(-3.0, -23.0)
-  }
-
+  places = place_labels(sprite, screen.stage, hand.handles)
   is_under_dots = hand.is_holding
     and hand.scene.on_floor(picture) is none
     and sprite.area.shorter_side() < labels_room
 
   <g class="labels" style.transform="translate({sprite.area.x}px, {sprite.area.bottom()}px)">
-    <g
-      class="label-size"
-      class.under-dots={is_under_dots}
-      style.--fit={sprite.area.shorter_side() / labels_room}
-    >
-      <Tag text={shape} at={tag}/>
+    <g class.under-dots={is_under_dots} style.scale={places.scale}>
+      <Tag class="shape" text={picture.shape().text()} at={places.shape}/>
       for demand in game.wall.puzzle.demands if demand.pictures().has(picture) key demand {
-        <Badge demand={demand} at={badge}/>
+        <Badge demand={demand} at={places.badge}/>
       }
     </g>
   </g>

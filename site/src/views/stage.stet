@@ -1,5 +1,4 @@
 // The room, with the frame on its wall and the pictures that are still on its floor.
-import ../scene/handles { handles_for }
 import ../scene/scene { Scene }
 import ../scene/spots { midpoint }
 import ../state/activation
@@ -66,10 +65,8 @@ view Foreground(scene: Scene) {
   } else if hand.shows_solved {
     <Gleam frame={scene.frame}/>
   } else if scene.hung is some(hung) {
-    handles = handles_for(scene)
-
     // The cords come first, so that none crosses a tag's picture.
-    for handle in handles { <Cord handle={handle}/> }
-    for handle in handles { <HandleView handle={handle} hung={hung}/> }
+    for handle in hand.handles { <Cord handle={handle}/> }
+    for handle in hand.handles { <HandleView handle={handle} hung={hung}/> }
   }
 }

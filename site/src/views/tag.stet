@@ -10,4 +10,4 @@ pub view Tag(text: Str, at: Point, ...g) {
   </g>
 }
 
-pub fn tag_width(text: Str) -> F64 { 8.0 + 7.0 * F64(text.char_count()) }
+fn tag_width(text: Str) -> F64 { 8.0 + 7.0 * F64(text.char_count()) }
