@@ -9,11 +9,11 @@ import ./sides { has, side_of }
 pub spec data Rect { left: Int, top: Int, right: Int, bottom: Int }
 
 // The two parts of a rectangle, on either side of a seam through this tile's top left corner.
-spec fn Rect.before(self, axis: Axis, tile: Tile) -> Rect {
+pub spec fn Rect.before(self, axis: Axis, tile: Tile) -> Rect {
   if axis == :row { Rect { ..self, right: tile.left } } else { Rect { ..self, bottom: tile.top } }
 }
 
-spec fn Rect.after(self, axis: Axis, tile: Tile) -> Rect {
+pub spec fn Rect.after(self, axis: Axis, tile: Tile) -> Rect {
   if axis == :row { Rect { ..self, left: tile.left } } else { Rect { ..self, top: tile.top } }
 }
 

@@ -9,6 +9,10 @@ pub var has_failed = false
 pub action save() {
   overlap if running
 
+  claim never uses Storage
+  claim Files.download.calls.size <= 1
+  claim before Files.download(_) { Painter.paint returned :png(_) }
+
   block = game.board.hung else return
   name = "wall-{game.id.key()}.png"
   @has_failed = false
