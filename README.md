@@ -131,7 +131,8 @@ And the rest:
   height can therefore be off by less than a pixel.
 - If it can't be made, nothing is downloaded, and the placard and a screen reader say "The postcard
   couldn't be made." They do so even if the player has moved on since the press. That goes at the
-  next try, or when the board or the wall changes.
+  next try, or when the board or the wall changes. A picture that hasn't come after 30 seconds counts
+  as one that won't load.
 
 ### What's proved
 
@@ -188,10 +189,21 @@ The list of unfinished walls:
 Telling whether a saved board is begun or solved, reading a wall's key, and finding today's date are
 only tested.
 
-The proofs stop at the rules and what's saved, so none says what's drawn or read out, or which move
-a click means. They're about calls that return. Arithmetic that overflowed would stop with an error
-and not give a wrong answer. The bound on a layout's size leaves room for ten pictures, by a sum
-that's done by hand, and a test checks that no wall has more.
+Postcards:
+
+- Each picture's place on the card is its place in the layout, with the wall as large as fits and in
+  the middle, and with each edge on the nearest pixel.
+- The places stay on the card, none overlaps another, and they leave out no pixel of the wall.
+- Saving a postcard never reads or writes the browser's storage. A press downloads one file at most,
+  and only if the painting succeeded.
+
+Painting the pictures into those places is only tested. So are which arrangement and name a postcard
+gets, and that the board, Undo and Redo stay as they were.
+
+The proofs stop at the rules, what's saved and when a file is downloaded, so none says what's drawn or
+read out, or which move a click means. They're about calls that return. Arithmetic that overflowed
+would stop with an error and not give a wrong answer. The bound on a layout's size leaves room for
+ten pictures, by a sum that's done by hand, and a test checks that no wall has more.
 
 ### What's checked at run time
 
@@ -220,6 +232,15 @@ is made. A board that's read from a save is checked to have each picture once.
   asking saves nothing. The tests see that it's put in a status, which a screen reader should read.
 - That at 390 by 800 the stage, "Fill the frame", the hint and the buttons are in sight, on a random
   board of each wall. On one crowded board, every dot is tapped just outside its smaller face.
+- That a shape label is clear of the clips and tags wherever its picture has room for it, inside a
+  small margin. This is compared with trying every place, on random boards of all 24 walls. Chromium
+  measures three boards.
+- That a postcard is 1800 by 1200 and opaque, with each picture in its place and no hairline. The
+  tests read the pixels of the file that Chromium downloads, for all 24 walls. On one wall each, they
+  check that it's sharp, is the same in three windows, and has no crown, rings or labels.
+- When a postcard is offered, its name, that it's of the wall at the press, and that it changes
+  nothing. A failure is tested with a painter that's made to fail, since a test can't stop a picture
+  from loading. A missing, a damaged and a stalled picture were each tried by hand on the built site.
 - That the frame has room, in windows from 320 by 256 pixels up.
 - That an address keeps its wall. The 24 numbered walls, 200 surprises of each size and a year of
   daily walls are pinned.
@@ -233,14 +254,15 @@ is made. A board that's read from a save is checked to have each picture once.
 Nothing tests how the sounds sound, or the animations. A hint's speed was measured by hand, in
 Chromium on a desktop. It took 0.13 s on wall 24, the only one with seven pictures, and 0.05 s at
 most on three walls of six. Each hint searches afresh, and a wall of eight would take far longer.
+A postcard usually took under 0.05 s.
 
 ## The code
 
 | In site/ | What it has |
 |-|-|
-| src/rules/ | The puzzle, in whole numbers, with nearly all the claims. Start at layout.stet. What the claims mean by a block, a side and a move is in meaning.stet, sides.stet and moves.stet. Hints start at hint.stet, and truth.stet says what a true verdict is |
-| src/scene/ | Where pictures, handles, dots and a hint's marks are drawn, and which dot a pointer means |
-| src/state/ | The game, the hand, dragging, keys, the hint, saving and the list of unfinished walls |
+| src/rules/ | The puzzle, in whole numbers, with nearly all the claims. Start at layout.stet. What the claims mean by a block, a side and a move is in meaning.stet, sides.stet and moves.stet. Hints start at hint.stet, and truth.stet says what a true verdict is. postcard.stet lays out a postcard |
+| src/scene/ | Where pictures, labels, handles, dots and a hint's marks are drawn, and which dot a pointer means |
+| src/state/ | The game, the hand, dragging, keys, the hint, saving, postcards and the list of unfinished walls |
 | src/views/ | The stage, the placard and the dialogs, each with its style sheet |
 | public/pictures/ | The eighteen pictures |
 
