@@ -254,7 +254,7 @@ is made. A board that's read from a save is checked to have each picture once.
 Nothing tests how the sounds sound, or the animations. A hint's speed was measured by hand, in
 Chromium on a desktop. It took 0.13 s on wall 24, the only one with seven pictures, and 0.05 s at
 most on three walls of six. Each hint searches afresh, and a wall of eight would take far longer.
-A postcard usually took under 0.05 s.
+A postcard usually took under 0.1 s, and now and then a second or so.
 
 ## The code
 
