@@ -136,14 +136,19 @@ And the rest:
 
 ### What's proved
 
+The proofs are about the puzzle's rules. None says what's drawn or read out, which move a click
+means, or what Undo and Redo do. Nor do they rule out stopping with an error.
+
 Layout:
 
-- A block has no gaps and no overlaps. Its pictures lie inside it, none covers another, and their
-  areas add up to its own.
+- A block, which is any pictures docked together, has no gaps and no overlaps. Its pictures lie
+  inside it, none covers another, and their areas add up to its own.
 - It's laid out as it was docked. A row's parts run from left to right at one height, a column's
   from top to bottom at one width, and each picture fills its place at its own shape.
-- Widths add in a row, and heights in a column. No other way of drawing the block has another shape.
-- Its width and height add up to no more than its pictures' own such sums, multiplied together.
+- Widths add in a row, and heights in a column, so a block has the same shape at any size.
+- The whole numbers that measure a block stay under a limit that's set by its pictures' shapes. By a
+  sum done by hand, ten pictures can't overflow, and a test checks that no wall has more. An overflow
+  would stop with an error, and not give a wrong answer.
 
 Moves:
 
@@ -151,11 +156,12 @@ Moves:
 - Docking puts a picture or a group on the chosen side of its target, with nothing between them.
   Hanging and putting down take it to the empty frame or the floor, and taking apart leaves it as
   single pictures. Swapping exchanges two pictures' places. None of them rearranges anything else.
-- The sides that those claims speak of are the sides in the layout.
+- A picture that's docked to the left of another is laid out wholly to its left, and likewise for
+  the other sides.
 
-The claims on where a move puts things are for a piece that's all in the frame or is one whole block
-on the floor, and for a target that's a rectangle. That the page offers only such moves is tested.
-They say nothing about the order of the blocks on the floor.
+Where a move puts things is proved when the piece comes from the frame or is one whole block on the
+floor, and its target is a rectangle. That the page offers only such moves is tested. The order of
+the blocks on the floor isn't proved.
 
 The judge:
 
@@ -163,22 +169,30 @@ The judge:
   proportions, and meets every demand. So a near miss never counts, and every block that fits does.
 - A demand counts as met exactly when its picture is largest, or its two touch, as defined above.
 - The gap's shape is exact: docking a piece of that shape there would give the frame's proportions.
-- A saved solution counts if and only if it reads as a block that solves its wall. Saving a solved
-  board records its block, and saving an unsolved one leaves that wall's solution as it was. Reading
-  and writing the saved text are only tested.
+
+Saving:
+
+- A saved solution counts if and only if it reads as a block that solves its wall.
+- A wall's record takes a solved board as its solution. An unsolved board leaves that as it was.
+
+The rest of saving is only tested: that each move reaches the browser's storage, under the right
+wall, and that the board and the solution read back as they were.
 
 Hints:
 
-- The search finds every block that the judge accepts for a wall, and no other.
-- Every unsolved board's verdict is true, and a solved board gets none. It's "on the way" exactly
-  when the frame is empty, or some answer has every two of the frame's pictures on the same sides of
-  each other. Otherwise it's "one swap" exactly when a swap would bring that about. Otherwise the
-  number is the fewest pictures whose removal would.
-- A step that docks or hangs a piece leaves the frame on the way.
-- Following a hint leaves any board but its own as it was.
+- The search finds every answer to a wall, and nothing else.
+- A solved board gets no hint. Any other gets the first of these verdicts that's true:
+  - "On the way": the frame is empty, or it's part of an answer. That is, in some answer each of
+    the frame's pictures is on the same side of each other one as it is now.
+  - "One swap": swapping two of the frame's pictures would put it on the way.
+  - So many "have to come down": that's the fewest whose removal would put it on the way.
+- A step that docks or hangs a piece leaves the frame on the way. Each is tried out and checked before
+  it's offered.
+- "Do it" changes nothing unless the board is the one that the hint was given for.
 
-That such an answer can always be reached by the dots, one picture at a time, is only tested. So are
-which step is chosen, that there always is one, and that the steps solve the wall within their limit.
+It's only tested that the dots can always finish a frame that's on the way. So is the rest about
+steps: that there always is one, which is chosen, that a swap or a putting down is the one that the
+verdict means, and that the steps solve the wall within their limit.
 
 The list of unfinished walls:
 
@@ -194,16 +208,12 @@ Postcards:
 - Each picture's place on the card is its place in the layout, with the wall as large as fits and in
   the middle, and with each edge on the nearest pixel.
 - The places stay on the card, none overlaps another, and they leave out no pixel of the wall.
-- Saving a postcard never reads or writes the browser's storage. A press downloads one file at most,
-  and only if the painting succeeded.
+- Saving a postcard never reads or writes the browser's storage.
+- A press downloads one file at most, and none if the painting reports a failure.
 
 Painting the pictures into those places is only tested. So are which arrangement and name a postcard
-gets, and that the board, Undo and Redo stay as they were.
-
-The proofs stop at the rules, what's saved and when a file is downloaded, so none says what's drawn or
-read out, or which move a click means. They're about calls that return. Arithmetic that overflowed
-would stop with an error and not give a wrong answer. The bound on a layout's size leaves room for
-ten pictures, by a sum that's done by hand, and a test checks that no wall has more.
+gets, that a held key is one press, and that the board stays as it was. That a picture which won't
+load is reported as a failure has only been tried by hand.
 
 ### What's checked at run time
 
