@@ -41,3 +41,60 @@ None of these breaks a rule in README.md, but each could hurt a player.
    `(Whale / Lemons / Peaks) | Lighthouse | Dunes | (Fox / Cat)`, the Lighthouse's rings can't be
    seen. About 1 board in 80 had a crown or rings at least 30% covered. The placard still names the
    pictures. Should these be kept clear, as the shape label is?
+
+## 2027-01-09, a second review, at 906bb09
+
+**One bug was found.** It loses solved walls, but only after the browser's storage has once been full.
+
+### The bug
+
+**After one failed save and a move in another tab, the first tab stops saving, though there's room.**
+
+1. In a fresh browser, open `?wall=1` in tab A, and fill the site's storage, as another page on the
+   same host could. In the console:
+   `{let s='',n=1<<22;while(n){try{localStorage.junk=s+'x'.repeat(n);s=localStorage.junk}catch{n>>=1}}}`
+2. Hang the Fox. The page rightly says "Your changes couldn't be saved on this device." Press Dismiss.
+3. Make room again, with `localStorage.removeItem('junk')`.
+4. Open `?wall=8` in tab B, hang the Whale, and close tab B.
+5. In tab A, solve walls 1, 2 and 3. The count goes to 3/24, and no notice shows.
+6. Open the page afresh.
+
+The right answer is 3/24, with the Whale still hung on wall 8. README.md says that progress is kept
+in the browser. There's room for every move in step 5, and the two tabs played different walls. If
+those moves can't be kept, the player should at least be told.
+
+The page shows **0/24**, and the save holds only wall 8. Without step 4 it shows 3/24. If the notice
+isn't dismissed, it stays up, and tab A still saves nothing.
+
+### What was tried
+
+The built site was played in Chromium, where the first review hadn't looked. All else held.
+
+- The keyboard: about 17,000 random keys in 193 games, on numbered, daily and surprise walls, in
+  three windows. Each of 2,700 moves made the shape that the placard had promised, by a separate
+  model in exact fractions. Each game was undone to its start, redone, and then solved by hints within
+  their limit. By a model of the arrows, checked against the page, they reach every dot on 720 boards.
+- Keys, Back, a resize and a second finger in the middle of a drag. A long press, a drag on a
+  scrolled page, the other mouse buttons, and double presses of the placard's buttons.
+- Postcards of four walls, at three zooms, on a dense screen, and in forced and automatic dark
+  colors. Each wall's file was the same, byte for byte.
+- Full storage, a restart, a killed browser, a page kept for Back while another tab moved, 260 Undos
+  in a row, and a site in a subfolder. With 2,000 walls saved, the catalog opened in 2.6 s.
+- Seventeen windows from 390 by 800 to 3440 by 1440, dark mode, larger text, and four other locales.
+
+Again no other browser was tried, and no real phone, screen reader or printer.
+
+### For the owner to decide
+
+1. **On a phone, "Start over" appears under the finger that pressed "Take apart".** On wall 8 at 390
+   by 800, with `Heron | Whale` hung and `Cat | Teapot` on the floor, tap the Cat, and then tap "Take
+   apart" twice, 0.45 s apart. The frame is emptied. A quicker second tap is ignored. Undo brings the
+   frame back, but not after a reload or a visit to another wall. Should the two be kept apart?
+2. **Very large text pushes buttons off a narrow window.** At 390 by 800, with the browser's font
+   size at 32, "How to play", Sound and over half of Hint are cut off at the right, and the page
+   doesn't scroll sideways. At 24 they fit. Should those rows wrap?
+3. **A postcard doesn't say how large to print it.** `wall-3.png` has no resolution in it (no `pHYs`
+   chunk). A program that prints at actual size and assumes 96 dots an inch would make it 18.75 inches
+   by 12.5, and not six by four. Should it be marked as 300 dots an inch?
+4. **The letter shortcuts need a Latin layout.** With a Russian one, the H key gives no hint. The
+   buttons still work. Should a shortcut go by the key's place there?
