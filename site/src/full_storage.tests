@@ -1,13 +1,9 @@
 // Saving after the browser's storage has been full, while other tabs save too.
 import test_tabs { BrowserTab, css, open_tab }
-import ./playing { gap, hang_pair, is_solved, move }
+import ./playing { gap, hang_pair, is_solved, move, shows_notice }
 import ./rules/pictures { Picture }
 
 with test_tabs
-
-fn shows_notice(tab: BrowserTab) -> Bool {
-  tab.has_text(css("body"), "Your changes couldn't be saved on this device.")
-}
 
 // The pictures in the frame, in the collection's order.
 fn in_frame(tab: BrowserTab) -> List<Text> {

@@ -34,6 +34,10 @@ pub fn on_floor(tab: BrowserTab) -> Int { tab.count(css(".piece.on-floor")) }
 
 pub fn is_solved(tab: BrowserTab) -> Bool { tab.is_visible("Not a gap in sight.") }
 
+pub fn shows_notice(tab: BrowserTab) -> Bool {
+  tab.has_text(css("body"), "Your changes couldn't be saved on this device.")
+}
+
 // The goals that are ticked.
 pub fn met(tab: BrowserTab) -> List<Text> { tab.texts(css(".goal.met b")) }
 
