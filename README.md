@@ -54,7 +54,7 @@ The brief leaves some things open, and these are the choices that were made.
 - A wall's address always means the same wall, since links and saves hold nothing else.
 - A damaged field in a save costs only that field, and a damaged block's pictures go back to the
   floor. A save that's cut short, or otherwise isn't a JSON object, isn't salvaged. It counts as
-  empty, and its text is set aside under the key "walls.unread".
+  empty, and its text is set aside under the key "walls.unread", with no message.
 - Under "Unfinished", the catalog lists each surprise, and each daily wall but today's, that's begun
   and has never been solved. Begun means that it now has a picture in the frame or a group on the
   floor, so a hint isn't enough. Today is the player's own date as the catalog opens.
@@ -70,6 +70,24 @@ The brief leaves some things open, and these are the choices that were made.
 - A picture's shape label is in its bottom left corner. If a clip or a tag would cover it there, it
   moves to a clear corner, or else to any clear place on the picture. If there's none, it goes where
   it's least covered. A crown or rings go with it, and the clips stay where they are.
+
+### Saving
+
+These must always hold:
+
+- While the browser has room, every move is saved, whatever failed earlier.
+- A solved wall is never lost to another tab's save, and one tab never wipes out another's work on a
+  different wall.
+
+And the rest:
+
+- If a save fails, a notice says so. The tab keeps what it couldn't save, the choice of sound too,
+  and saves it all with its next move that has room. The notice then goes, until the next failure.
+- If another tab has meanwhile saved a move on the same wall, its board wins. A wall that was solved
+  in either tab stays solved.
+- Erasing the site's data erases what was saved, in open tabs too, but not what's waiting to be.
+- A browser has no lock on its storage. So of two tabs' moves within a few milliseconds, one can be
+  missed. If that one solved a wall, the wall is saved as solved with that tab's next move.
 
 ### Hints
 
@@ -174,9 +192,12 @@ Saving:
 
 - A saved solution counts if and only if it reads as a block that solves its wall.
 - A wall's record takes a solved board as its solution. An unsolved board leaves that as it was.
+- When a tab takes in another's save, a wall that's solved in either stays solved. Where only one of
+  them has changed a wall, that one's board is kept.
 
-The rest of saving is only tested: that each move reaches the browser's storage, under the right
-wall, and that the board and the solution read back as they were.
+The rest of saving is only tested: that a tab takes in the others' saves before its own, whose board
+wins where both have moved, that each move reaches the browser's storage, under the right wall, and
+that the board and the solution read back as they were.
 
 Hints:
 
@@ -256,6 +277,8 @@ is made. A board that's read from a save is checked to have each picture once.
   daily walls are pinned.
 - That making a surprise wall comes to an end, and that the placard's ticks agree with the judge.
 - That any board reads back as it was saved, and that damage costs no other block, field or wall.
+- That nothing is lost while the storage fills up and is emptied. Three tabs make random moves on two
+  walls, and are compared with a plain model after each.
 - That the catalog shows the unfinished walls and leads back to them, that 200 of them fit a phone,
   and that opening it leaves the saved text as it was.
 - Dragging, touch, keys, undo, hints and addresses, with two tabs too, even where one misses the

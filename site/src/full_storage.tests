@@ -21,6 +21,16 @@ fn hang_in_another_tab(wall: Int, picture: Str) {
 
 fn fresh_frame(wall: Int) -> List<Text> { in_frame(open_tab("/?wall={wall}")) }
 
+// The tab has solved wall 1 without being able to save that, and has gone on to wall 2.
+fn with_wall_1_unsaved() -> BrowserTab {
+  tab = open_tab("/?wall=1")
+  tab.set_storage_full(true)
+  hang_pair(tab, "Fox", "Cat")
+  tab.click("Next wall")
+  tab.set_storage_full(false)
+  tab
+}
+
 test "a tab saves again once there's room, though another has saved meanwhile" {
   is_dismissed = each(true, false)
   tab = open_tab("/?wall=1")
@@ -44,11 +54,7 @@ test "a tab saves again once there's room, though another has saved meanwhile" {
 }
 
 test "a wall that couldn't be saved is saved with a move on another, beside another tab's" {
-  tab = open_tab("/?wall=1")
-  tab.set_storage_full(true)
-  hang_pair(tab, "Fox", "Cat")
-  tab.click("Next wall")
-  tab.set_storage_full(false)
+  tab = with_wall_1_unsaved()
   hang_in_another_tab(8, "Whale")
   move(tab, "Train", "Hang in the frame")
   fresh = open_tab("/?wall=1")
@@ -78,4 +84,37 @@ test "a choice of sound that couldn't be saved is saved with the next move" {
   tab.set_storage_full(false)
   move(tab, "Fox", "Hang in the frame")
   expect open_tab("/").attribute("Sound", "aria-pressed") == "false" and not shows_notice(tab)
+}
+
+test "only a move in another tab replaces an unsaved board, whether or not it's heard of" {
+  (others, frame): (Text, List<Text>) = each(
+    (`{"1": {"hung": "cat", "solution": "cat"}}`, ["cat"]),
+    // A piece was put back where it was.
+    (`{"1": {"floor": ["fox", "cat"]}}`, ["fox", "cat"]),
+    (`{"1": {"hung": "ca`, ["fox", "cat"]),
+  )
+  tab = with_wall_1_unsaved()
+  tab.store(:local, "walls", others, is_heard: each(true, false))
+  move(tab, "Train", "Hang in the frame")
+  fresh = open_tab("/?wall=1")
+  expect tally(fresh) == "1/24" and in_frame(fresh) == frame and fresh_frame(2) == ["train"]
+}
+
+test "erasing the site's data erases what was saved, but not what's waiting to be" {
+  hang_in_another_tab(8, "Whale")
+  tab = with_wall_1_unsaved()
+  tab.store(:local, "walls", none)
+  move(tab, "Train", "Hang in the frame")
+  expect is_solved(open_tab("/?wall=1")) and fresh_frame(8).is_empty()
+}
+
+// Two tabs that save at the same instant can each miss the other's save.
+test "a solved wall that another tab's save leaves out is saved again with the next move" {
+  others = each(`{"8": {"hung": "whale"}}`, `{"1": {"hung": "cat"}, "8": {"hung": "whale"}}`)
+  tab = open_tab("/?wall=1")
+  hang_pair(tab, "Fox", "Cat")
+  tab.click("Next wall")
+  tab.store(:local, "walls", others)
+  move(tab, "Train", "Hang in the frame")
+  expect tally(open_tab("/")) == "1/24" and fresh_frame(8) == ["whale"]
 }

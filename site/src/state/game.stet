@@ -8,15 +8,21 @@ import ../rules/hint { Hint }
 import ../rules/museum { exhibits }
 import ../rules/pictures { Picture }
 import ../rules/wall_id { WallId }
+import ./progress { Progress }
 import ./saved { SavedWall, read_walls }
+import ./sound
 import ./unfinished { unfinished }
 
-live progress = storage.slot(
-  "walls",
-  Map<Text, SavedWall>(),
-  from_text: read_walls,
-  on.outside_change: catch_up(),
-)
+const storage_key = "walls"
+
+// Once a save has failed, a slot stops reading the storage, and its `change` can fail for good. So
+// this one is only written to, with `set`, and `progress` takes in what other tabs have saved.
+live slot = storage.slot(storage_key, Map<Text, SavedWall>(), from_text: read_walls)
+live other_tabs = storage.watch(storage_key, on.outside_change: read_again())
+var progress = Progress(@slot.value)
+
+// A long save is slow to read, so it's only read when its text has changed.
+var stored_text = Storage.get(:local, storage_key)
 
 live wanted = WallId.parse(router.query("wall") else "")
 
@@ -47,15 +53,19 @@ fn open(chosen: WallId) {
   @history.clear()
 }
 
-// Another tab has saved something. If it moved this wall's pictures, Undo mustn't erase that.
-fn catch_up() {
-  var here = saved_wall(@id)
-  here.keep(@board, @wall.puzzle)
-  if here != saved_wall(@id) { open(@id) }
-}
+// Catches up with other tabs. A tab can miss their saves, so this isn't only for when it hears one.
+pub fn read_again() {
+  text = Storage.get(:local, storage_key)
+  if text == @stored_text { return }
+  @stored_text = text
+  match text {
+    none => @progress.forget_saved()
+    some(json) => if read_walls(json) is some(found) { @progress.merge(found) }
+  }
 
-// A tab can miss another's save, and this catches up with it.
-pub fn read_again() { @progress.read_again() }
+  // If one has moved this wall's pictures, Undo mustn't erase that.
+  if not saved_wall(@id).board(@wall.puzzle).looks_like(@board) { open(@id) }
+}
 
 // Ask this before changing anything. It gives false if catching up has moved the pictures, since
 // the player chose their step by what they saw.
@@ -65,7 +75,7 @@ pub fn was_up_to_date() -> Bool {
   @board == shown
 }
 
-fn saved_wall(wall_id: WallId) -> SavedWall { @progress.value.get(wall_id.key()) else SavedWall {} }
+fn saved_wall(wall_id: WallId) -> SavedWall { @progress.walls.get(wall_id.key()) else SavedWall {} }
 
 // How the player last solved a wall, if they have.
 pub fn solution(wall_id: WallId) -> Block? {
@@ -80,7 +90,7 @@ pub fn first_unsolved() -> WallId? {
   none
 }
 
-pub fn unfinished_walls(today: WallId) -> List<WallId> { unfinished(@progress.value, today) }
+pub fn unfinished_walls(today: WallId) -> List<WallId> { unfinished(@progress.walls, today) }
 
 pub fn carry(group: [Picture], destination: Destination) {
   change(it => it.carry(group, destination))
@@ -108,7 +118,12 @@ pub fn redo_move() {
   if was_up_to_date() and @history.redo(edit @board) { save() }
 }
 
+// This replaces all that's stored, so it has to follow `was_up_to_date`.
 fn save() {
-  (key, current, puzzle) = (@id.key(), @board, @wall.puzzle)
-  @progress.change(walls => walls.get_or_insert(key, SavedWall {}).keep(current, puzzle))
+  @progress.keep(@id.key(), @board, @wall.puzzle)
+  @slot.set(@progress.walls)
+  sound.retry_saving()
+  if @slot.has_failed { return }
+  @progress.mark_saved()
+  @stored_text = Storage.get(:local, storage_key)
 }

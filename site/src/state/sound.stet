@@ -10,6 +10,10 @@ var audio: AudioContext? = none
 
 pub fn toggle() { @preference.set(not @is_on) }
 
+pub fn retry_saving() {
+  if @preference.has_failed { @preference.set(@is_on) }
+}
+
 pub fn knock() { play(196.0, length: 0.11) }
 
 pub fn chime() {
