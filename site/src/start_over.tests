@@ -1,6 +1,7 @@
 // "Start over" is never where a finger has just been.
 import test_tabs { BrowserTab, css, open_blank_tab, wait }
-import ./playing { on_floor }
+import ./playing { on_floor, open_saved }
+import ./state/saved { SavedWall }
 
 with test_tabs
 
@@ -36,4 +37,27 @@ test "a second tap where a piece was put down or taken apart leaves the frame hu
   expect on_floor(tab) == 4
   tab.tap("Undo")
   expect on_floor(tab) < 4
+}
+
+// A browser gives a touch that misses every button to one that's within this many pixels.
+const finger_slop = 16.0
+
+// The buttons move up and down with the placard's text, a hint and scrolling, so it's no use to be
+// above or below. The sizes are on either side of each one at which the layout changes.
+test "in any window, Start over is a finger's width to one side of the buttons that it follows" {
+  set_time_limit(3m)
+  saved = SavedWall { hung: "heron | whale", floor: ["cat | teapot"] }
+  tab = open_saved("8", saved, (390, 800))
+  width = each(320, 360, 390, 499, 500, 640, 859, 860, 1280)
+  for height in [256, 479, 480, 900] {
+    tab.resize(width, height)
+    for (piece, button) in [("Whale", "Put down"), ("Cat", "Put down"), ("Cat", "Take apart")] {
+      start_over = tab.bounding_box("Start over")
+      tab.press_in(piece, "enter")
+      box = tab.bounding_box(button)
+      apart = max(start_over.x - box.x - box.width, box.x - start_over.x - start_over.width)
+      expect apart >= finger_slop
+      tab.press("escape")
+    }
+  }
 }
