@@ -50,6 +50,8 @@ The brief leaves some things open, and these are the choices that were made.
   "3 by 1, on the floor with the Moon, in a group of 4 by 1". What's in hand is shown on the floor,
   and is told so. A clip or a tag tells the shape of what it carries.
 - Putting a piece back where it was is no move, and leaves Undo and Redo as they were.
+- "Start over" takes one press, and can be undone. It keeps its place beside Hint, and is disabled
+  while a piece is in hand. So it's never where "Put down" or "Take apart" just was, in any window.
 - If another tab has moved this wall's pictures, its board wins over a step that was begun here.
 - A wall's address always means the same wall, since links and saves hold nothing else.
 - A damaged field in a save costs only that field, and a damaged block's pictures go back to the
@@ -263,6 +265,8 @@ is made. A board that's read from a save is checked to have each picture once.
   asking saves nothing. The tests see that it's put in a status, which a screen reader should read.
 - That at 390 by 800 the stage, "Fill the frame", the hint and the buttons are in sight, on a random
   board of each wall. On one crowded board, every dot is tapped just outside its smaller face.
+- That "Start over" is a finger's width to one side of "Put down" and "Take apart", in 36 windows.
+  On a phone either way up, each of those is tapped twice.
 - That a shape label is clear of the clips and tags wherever its picture has room for it, inside a
   small margin. This is compared with trying every place, on random boards of all 24 walls. Chromium
   measures three boards.

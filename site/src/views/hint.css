@@ -1,4 +1,4 @@
-#ask-hint { margin-inline-start: auto }
+#ask-hint { padding-inline: 8px }
 
 #hint { display: grid; justify-items: start; gap: 8px }
 .is-given { margin-block: 6px 2px; padding: 10px 12px; border-radius: 3px; background: #efe5cb }

@@ -57,7 +57,13 @@ ul { display: grid; gap: 11px; margin: 0; padding: 0; list-style: none }
 
 /* The hint is below the buttons, so that Hint stays under the pointer for a second press. */
 footer { display: flex; flex-direction: column; margin: 0 -8px -10px; padding-top: 8px; border-top: 1px solid #e2d7bd }
-.buttons { display: flex; gap: 4px }
+
+/* The buttons that come and go have a column to themselves, so that "Start over" never turns up where
+   one of them was. The gap is wide enough that a browser won't give it a tap from there. */
+.buttons { display: flex; gap: 18px }
+.changing { display: flex; flex: 1; flex-wrap: wrap; gap: 4px; min-width: 5.75rem }
+.lasting { display: flex }
+.start-over { padding-inline: 8px }
 
 @media (width < 860px), (height < 480px) {
   aside { --gap: 10px; padding: 12px 16px 0 }

@@ -38,8 +38,10 @@ pub view Placard() {
     if postcards.has_failed { <PostcardFailure/> }
     <footer>
       <div class="buttons">
-        if hand.is_holding { <HoldingButtons/> } else { <Tools/> }
-        <HintButton/>
+        <div class="changing">
+          if hand.is_holding { <HoldingButtons/> } else { <UndoButtons/> }
+        </div>
+        <div class="lasting"><StartOverButton/><HintButton/></div>
       </div>
       <HintPanel/>
     </footer>
@@ -56,7 +58,7 @@ view PostcardFailure() {
   <p id="postcard-failure" class="failure" role="alert">"The postcard couldn't be made."</p>
 }
 
-view Tools() {
+view UndoButtons() {
   <button
     class="ghost icon"
     aria-label="Undo"
@@ -75,7 +77,14 @@ view Tools() {
   >
     <Icon name={icons.redo_2}/>
   </button>
-  <button class="ghost" disabled={game.is_untouched} on.click={game.start_over()}>
+}
+
+view StartOverButton() {
+  <button
+    class="ghost start-over"
+    disabled={game.is_untouched or hand.is_holding}
+    on.click={game.start_over()}
+  >
     "Start over"
   </button>
 }
