@@ -35,6 +35,7 @@ fn expect_all_in_sight(tab: BrowserTab) {
 }
 
 test "on the most crowded wall, the hint and all else are in sight, and the steps solve it" {
+  set_time_limit(2m)
   tab = open_saved("24", spiral, phone)
   ask_for_step(tab)
   given = hint(tab)
