@@ -8,19 +8,41 @@ import http from "node:http"
 import os from "node:os"
 import path from "node:path"
 
-const layouts = [{ font: 32, width: 390, height: 800, isTouch: true }]
+// The windows are on either side of each size at which the layout changes. A touch screen has the
+// larger buttons, and a mouse has scroll bars that take room.
+const windows = [
+  [390, 800], [390, 380], [499, 256], [500, 256], [500, 499], [640, 900], [800, 390], [859, 480],
+  [860, 479], [860, 480], [860, 1100], [1280, 800],
+]
+const layouts = windows.flatMap(([width, height]) => [
+  { font: 32, width, height, isTouch: true },
+  { font: 32, width, height, isTouch: false },
+  { font: 24, width, height, isTouch: true },
+])
 
 // Each is a wall's saved board, and the buttons to press in turn. The page is checked after each.
 const visits = [
-  { wall: "8", saved: { hung: "heron | whale", floor: ["cat | teapot"] }, presses: ["Cat"] },
+  {
+    wall: "8",
+    saved: { hung: "heron | whale", floor: ["cat | teapot"] },
+    presses: ["Cat", "Take apart", "How to play", "With a keyboard"],
+  },
+  {
+    // Its hint is the longest there is, and its move can't be saved, so the notice shows.
+    wall: "24",
+    saved: { hung: "cat", floor: ["((whale / peaks) | lemons | fox) / (lighthouse | dunes)"] },
+    isStorageFull: true,
+    presses: ["Hint", "Hint", "Whale", "Do it", "Dismiss", "All walls"],
+  },
 ]
 
 // This runs in the page. It takes the presses, and gives what's wrong before and after each.
-async function visit(presses) {
+async function visit({ presses, isStorageFull }, font) {
   const name = element => element.getAttribute("aria-label") ?? element.textContent.trim()
   const all = selector => [...(document.querySelector("dialog[open]") ?? document).querySelectorAll(selector)]
   const drawn = () => new Promise(done => requestAnimationFrame(() => setTimeout(done)))
   const problems = []
+  let startOverLeft = Infinity, holdingRight = 0
 
   // Scrolling may bring it into sight, but not if it's clipped or something is drawn over it.
   const canBePressed = button => ["nearest", "center", "start", "end"].some(block => {
@@ -36,13 +58,21 @@ async function visit(presses) {
       const box = button.getBoundingClientRect()
       const fault = box.left < 0 || box.right > document.documentElement.clientWidth ? "is cut off"
         : button.scrollWidth > button.clientWidth + 1 ? "is too narrow for its words"
+        : parseFloat(getComputedStyle(button).fontSize) < 0.75 * font ? "hasn't grown with the font"
         : !canBePressed(button) ? "is out of reach"
         : null
       if (fault) problems.push(`${when}, "${name(button)}" ${fault}`)
     }
+
+    const startOver = buttons.find(button => name(button) === "Start over")
+    if (startOver) startOverLeft = Math.min(startOverLeft, startOver.getBoundingClientRect().left)
+    for (const button of buttons.filter(it => ["Put down", "Take apart"].includes(name(it)))) {
+      holdingRight = Math.max(holdingRight, button.getBoundingClientRect().right)
+    }
   }
 
   while (!document.querySelector("aside")) await drawn()
+  if (isStorageFull) Storage.prototype.setItem = () => { throw new DOMException("", "QuotaExceededError") }
   check("at first")
   for (const press of presses) {
     const target = all("button, summary, [role=button]").find(element => name(element) === press)
@@ -51,6 +81,8 @@ async function visit(presses) {
     check(`after "${press}"`)
   }
 
+  // site/src/start_over.tests says why, and checks this at the usual font size.
+  if (startOverLeft - holdingRight < 16) problems.push(`"Start over" is too near "Take apart"`)
   return problems
 }
 
@@ -100,11 +132,11 @@ async function problemsIn({ font, width, height, isTouch }, send, address) {
   }
 
   const problems = []
-  for (const { wall, saved, presses } of visits) {
+  for (const { wall, saved, ...steps } of visits) {
     await tab("Page.navigate", { url: `${address}/licenses.txt` })
     await run(`localStorage.clear(); localStorage.walls = ${JSON.stringify(JSON.stringify({ [wall]: saved }))}`)
     await tab("Page.navigate", { url: `${address}/?wall=${wall}` })
-    for (const problem of await run(`(${visit})(${JSON.stringify(presses)})`)) {
+    for (const problem of await run(`(${visit})(${JSON.stringify(steps)}, ${font})`)) {
       problems.push(`Font ${font}, ${width} by ${height}${isTouch ? ", touch" : ""}, wall ${wall}: ${problem}`)
     }
   }
