@@ -69,6 +69,9 @@ The brief leaves some things open, and these are the choices that were made.
 - In a window of 390 by 800, the stage, "Fill the frame", the hint and the buttons are in sight
   together. So are "Next wall" and "Save a postcard". The rest of the placard may need a scroll, and
   in a smaller window so may any of it.
+- Text grows with the browser's font size. Up to a size of 32, in a window that's 390 wide or more,
+  every button fits the window's width, in the dialogs too, though it may need a scroll down.
+- The letter shortcuts need a Latin keyboard layout.
 - A picture's shape label is in its bottom left corner. If a clip or a tag would cover it there, it
   moves to a clear corner, or else to any clear place on the picture. If there's none, it goes where
   it's least covered. A crown or rings go with it, and the clips stay where they are.
@@ -267,6 +270,8 @@ is made. A board that's read from a save is checked to have each picture once.
   board of each wall. On one crowded board, every dot is tapped just outside its smaller face.
 - That "Start over" is a finger's width to one side of "Put down" and "Take apart", in 36 windows.
   On a phone either way up, each of those is tapped twice.
+- That every button fits and can be pressed at font sizes of 24 and 32. test/large_text.mjs tries 17
+  windows, with a piece in hand, a hint, a solved wall, the notice and both dialogs.
 - That a shape label is clear of the clips and tags wherever its picture has room for it, inside a
   small margin. This is compared with trying every place, on random boards of all 24 walls. Chromium
   measures three boards.

@@ -11,8 +11,9 @@ import path from "node:path"
 // The windows are on either side of each size at which the layout changes. A touch screen has the
 // larger buttons, and a mouse has scroll bars that take room.
 const windows = [
-  [390, 800], [390, 380], [499, 256], [500, 256], [500, 499], [640, 900], [800, 390], [859, 480],
-  [860, 479], [860, 480], [860, 1100], [1280, 800],
+  [390, 800], [390, 380], [499, 256], [500, 256], [500, 499], [544, 512], [640, 900], [750, 384],
+  [800, 390], [859, 480], [860, 479], [860, 480], [860, 1100], [999, 512], [1000, 256], [1000, 512],
+  [1280, 800],
 ]
 const layouts = windows.flatMap(([width, height]) => [
   { font: 32, width, height, isTouch: true },
@@ -54,12 +55,15 @@ async function visit({ presses, isStorageFull }, font) {
   function check(when) {
     const buttons = all("button, a, summary").filter(button => button.checkVisibility())
     if (buttons.length === 0) problems.push(`${when}, there are no buttons`)
+
+    // The notice lies over the page at any font size, until it's dismissed.
+    const dismiss = buttons.find(button => name(button) === "Dismiss")
     for (const button of buttons) {
       const box = button.getBoundingClientRect()
       const fault = box.left < 0 || box.right > document.documentElement.clientWidth ? "is cut off"
         : button.scrollWidth > button.clientWidth + 1 ? "is too narrow for its words"
         : parseFloat(getComputedStyle(button).fontSize) < 0.75 * font ? "hasn't grown with the font"
-        : !canBePressed(button) ? "is out of reach"
+        : !canBePressed(dismiss ?? button) ? "is out of reach"
         : null
       if (fault) problems.push(`${when}, "${name(button)}" ${fault}`)
     }
@@ -73,6 +77,12 @@ async function visit({ presses, isStorageFull }, font) {
 
   while (!document.querySelector("aside")) await drawn()
   if (isStorageFull) Storage.prototype.setItem = () => { throw new DOMException("", "QuotaExceededError") }
+
+  // A finger can't scroll by the stage, so some of the placard has to show.
+  if (document.querySelector("aside").getBoundingClientRect().top + 20 > innerHeight) {
+    problems.push("none of the placard shows")
+  }
+
   check("at first")
   for (const press of presses) {
     const target = all("button, summary, [role=button]").find(element => name(element) === press)

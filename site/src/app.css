@@ -20,9 +20,15 @@ main {
 }
 
 /* Where there's no room beside the stage, the placard goes below it. Its top always shows, since a
-   finger can't scroll by the stage. */
-@media (width < 860px) and (orientation: portrait), (width < 500px) {
+   finger can't scroll by the stage. The last width is 500 pixels, and grows with the browser's font
+   size as the placard does. */
+@media (width < 860px) and (orientation: portrait), (width < 31.25em) {
   .museum { height: auto; min-height: 100dvh }
-  main { grid-template: min(125vw, max(68dvh, 320px), 100dvh - 72px) 1fr / minmax(0, 1fr); padding: 0 }
+  main {
+    /* For the top bar, which takes two rows if the text is large, and for the placard's top. */
+    --spared: max(72px, 7rem - 40px);
+    grid-template: min(125vw, max(68dvh, 320px), 100dvh - var(--spared)) 1fr / minmax(0, 1fr);
+    padding: 0;
+  }
   .beside { position: relative; padding: 0 10px; background: var(--boards) }
 }

@@ -29,8 +29,12 @@ h3 small { font-size: 0.9rem; font-style: italic; color: #fbf5e6c0 }
 .dice { display: grid; place-items: center; aspect-ratio: 3 / 2; border: 2px dashed #d2ab5a; color: #f0d590; font-size: 1.7rem }
 
 @media (width < 640px) {
-  .catalog { padding: 12px }
+  .catalog { padding: 0.8rem }
   section { padding-inline: 8px }
   .walls { grid-template-columns: repeat(3, minmax(0, 1fr)) }
   .entry { padding: 6px 4px }
+}
+
+@media (width < 17em) {
+  .walls { grid-template-columns: repeat(2, minmax(0, 1fr)) }
 }

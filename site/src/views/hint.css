@@ -6,7 +6,7 @@ p { margin: 0 }
 .verdict { font: italic 1rem/1.35 var(--font-heading) }
 .step { margin-top: 4px; font-weight: 600; line-height: 1.25 }
 
-@media (width < 860px) and (orientation: portrait), (width < 500px), (height < 480px) {
+@media (width < 860px) and (orientation: portrait), (width < 31.25em), (height < 480px) {
   #hint { grid-template-columns: minmax(0, 1fr) auto; align-items: end; gap: 0 }
   .is-given { margin-block: 0 4px; padding: 6px 8px }
   .verdict { font-size: 0.95rem; line-height: 1.25 }

@@ -62,8 +62,8 @@ footer { display: flex; flex-direction: column; margin: 0 -8px -10px; padding-to
    one of them was. The gap is wide enough that a browser won't give it a tap from there. */
 .buttons { display: flex; gap: 18px }
 .changing { display: flex; flex: 1; flex-wrap: wrap; gap: 4px; min-width: 5.75rem }
-.lasting { display: flex }
-.start-over { padding-inline: 8px }
+.lasting { display: flex; flex-wrap: wrap; justify-content: end }
+.start-over { flex-shrink: 1; padding-inline: 8px; line-height: 1; white-space: normal }
 
 @media (width < 860px), (height < 480px) {
   aside { --gap: 10px; padding: 12px 16px 0 }
@@ -79,12 +79,17 @@ footer { display: flex; flex-direction: column; margin: 0 -8px -10px; padding-to
   ul { gap: 7px }
 }
 
-@media (width < 860px) and (orientation: portrait), (width < 500px) {
+@media (width < 860px) and (orientation: portrait), (width < 31.25em) {
   aside { max-height: none; overflow: visible }
 }
 
 /* Here the buttons keep to the window's bottom, so the hint grows upward from them. */
-@media (width < 860px) and (orientation: portrait), (width < 500px), (height < 480px) {
+@media (width < 860px) and (orientation: portrait), (width < 31.25em), (height < 480px) {
   aside { min-height: 100% }
   footer { flex-direction: column-reverse; margin-top: auto }
+}
+
+/* With enlarged text the buttons would cover all that shows of the placard, so they scroll with it. */
+@media (width < 17em), (height < 16em) {
+  footer { position: static; flex-direction: column }
 }

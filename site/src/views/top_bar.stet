@@ -17,24 +17,26 @@ pub view TopBar() {
 
   <header>
     <h1>"A Wall Without Gaps"</h1>
-    <button class="ghost" aria-label="All walls" on.click={open_catalog()}>
-      <Icon name={icons.layout_dashboard}/>
-      <span class="wide-only">"All walls"</span>
-      <span class="tally">"{travel.solved_count}/{exhibits.size}"</span>
-    </button>
-    <button class="ghost" aria-label="How to play" on.click={@shows_help = true}>
-      <Icon name={icons.circle_help}/>
-      <span class="wide-only">"How to play"</span>
-    </button>
-    <button
-      class="ghost"
-      aria-label="Sound"
-      aria-pressed={sound.is_on}
-      data-tip="Sound"
-      on.click={sound.toggle()}
-    >
-      <Icon name={if sound.is_on { icons.volume_2 } else { icons.volume_x }}/>
-    </button>
+    <div class="buttons">
+      <button class="ghost" aria-label="All walls" on.click={open_catalog()}>
+        <Icon name={icons.layout_dashboard}/>
+        <span class="wide-only">"All walls"</span>
+        <span class="tally">"{travel.solved_count}/{exhibits.size}"</span>
+      </button>
+      <button class="ghost" aria-label="How to play" on.click={@shows_help = true}>
+        <Icon name={icons.circle_help}/>
+        <span class="wide-only">"How to play"</span>
+      </button>
+      <button
+        class="ghost"
+        aria-label="Sound"
+        aria-pressed={sound.is_on}
+        data-tip="Sound"
+        on.click={sound.toggle()}
+      >
+        <Icon name={if sound.is_on { icons.volume_2 } else { icons.volume_x }}/>
+      </button>
+    </div>
   </header>
   if @shows_help { <Help on.close={@shows_help = false}/> }
   if @shows_catalog { <Catalog on.close={@shows_catalog = false}/> }
