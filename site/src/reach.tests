@@ -84,6 +84,25 @@ test "the Peaks' label moves out from under a clip, and each clip can still be p
   expect tab.count(css(".clip")) == 0 and tab.bounding_box(css("#piece-peaks .tag rect")) == label
 }
 
+test "the Lighthouse's rings and its label are both on it and in the clear" {
+  hung = "(whale / lemons / peaks) | lighthouse | dunes | (fox / cat)"
+  tab = open_saved("24", SavedWall { hung }, (390, 800))
+  image = tab.bounding_box(css("#piece-lighthouse image"))
+  label = tab.bounding_box(css("#piece-lighthouse .tag rect"))
+  rings = tab.bounding_box(css("#piece-lighthouse .disc"))
+  expect not rings.overlaps(label)
+  for box in [label, rings] {
+    expect shared_area(box, image) > 0.999 * box.width * box.height
+    expect tab.bounding_boxes(css(".clip rect, .handle .card")).all(it => not it.overlaps(box))
+  }
+
+  for seam in edges.seams(block_of(hung)) {
+    tab.tap("Clip for {names(seam.pictures())}")
+    expect held(tab) == seam.pictures().size
+    tab.press("escape")
+  }
+}
+
 test "no handle hides a label on a crowded wall" {
   (key, hung) = crowded[each(0..crowded.size)]
   tab = open_saved(key, SavedWall { hung }, windows[each(0..windows.size)])
