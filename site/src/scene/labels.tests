@@ -21,20 +21,42 @@ fn is_clear(label: Area, others: [Area]) -> Bool {
   })
 }
 
-// Tries a label of this size all over the picture, half a unit at a time.
-fn has_room(picture: Area, label: Area, others: [Area]) -> Bool {
-  var y = picture.y
+fn is_on(picture: Area, label: Area) -> Bool {
+  picture.grown(0.001).contains(Point { x: label.x, y: label.y })
+    and picture.grown(0.001).contains(Point { x: label.right(), y: label.bottom() })
+}
+
+// Tries a label of this size all over the picture, half a unit at a time. Gives the rectangle round
+// the places where it's clear, if there are any.
+fn room_for(picture: Area, label: Area, others: [Area]) -> Area? {
+  var y = picture.y, room: Area? = none
   while y + label.height <= picture.bottom() {
     var x = picture.x
     while x + label.width <= picture.right() {
-      if is_clear(Area { ..label, x, y }, others) { return true }
+      tried = Area { ..label, x, y }
+      if is_clear(tried, others) { room = (room else tried).union(tried) }
       x += 0.5
     }
 
     y += 0.5
   }
 
-  false
+  room
+}
+
+// Whether the two can be apart, when each goes as far as it can in the opposite direction.
+fn has_room_for_both(
+  picture: Area,
+  inside: Area,
+  label: Area,
+  badge: Area,
+  others: [Area],
+) -> Bool {
+  labels = room_for(inside, label, others) else return false
+  badges = room_for(picture, badge, others) else return false
+  across = max(labels.right() - badges.x, badges.right() - labels.x)
+  down = max(labels.bottom() - badges.y, badges.bottom() - labels.y)
+  across > label.width + badge.width + 0.1 or down > label.height + badge.height + 0.1
 }
 
 fn expect_labels_readable(stage: Stage, scene: Scene) {
@@ -44,11 +66,10 @@ fn expect_labels_readable(stage: Stage, scene: Scene) {
     places = place_labels(sprite, stage, handles)
     label = on_stage(sprite, places.scale, places.shape, 29.0, 18.0)
     inside = sprite.area.grown(-3.0 * places.scale)
-    expect inside.grown(0.001).contains(Point { x: label.x, y: label.y })
-    expect inside.grown(0.001).contains(Point { x: label.right(), y: label.bottom() })
+    expect is_on(inside, label)
     expect is_clear(on_stage(sprite, places.scale, places.badge, 22.0, 22.0), [label])
     if not is_clear(label, faces) {
-      expect not has_room(inside, label, faces.map(face => face.grown(0.02)))
+      expect room_for(inside, label, faces.map(face => face.grown(0.02))) is none
     }
 
     // Labels that were in the clear are where they've always been.
@@ -67,6 +88,36 @@ test "a label is on its picture, and clear of every handle if it has room anywhe
   for exhibit in exhibits {
     puzzle = exhibit.wall.puzzle
     expect_labels_readable(stage, Scene(stage, puzzle.frame, sample_board(puzzle.pictures, seed)))
+  }
+}
+
+// A surprise may give any picture a crown or rings, so each is tried with one. It's 23 units
+// across, with its outline.
+fn expect_badges_in_sight(stage: Stage, scene: Scene) {
+  handles = handles_for(scene)
+  faces = handles.map(handle => handle.area())
+  for sprite in scene.sprites() {
+    places = place_labels(sprite, stage, handles)
+    label = on_stage(sprite, places.scale, places.shape, 29.0, 18.0)
+    badge = on_stage(sprite, places.scale, places.badge, 23.0, 23.0)
+    inside = sprite.area.grown(-3.0 * places.scale)
+    roomy = faces.map(face => face.grown(0.02))
+    expect is_clear(badge, [label])
+    if not (is_on(sprite.area, badge) and is_clear(badge, faces)) {
+      expect not has_room_for_both(sprite.area.grown(-0.02), inside, label, badge, roomy)
+    }
+
+    // The label comes first.
+    expect is_on(inside, label)
+      and (is_clear(label, faces) or room_for(inside, label, roomy) is none)
+  }
+}
+
+test "a crown or rings are wholly in sight if the picture has room for them too" (seed: u32) {
+  stage = each(wide_stage, narrow_stage)
+  for exhibit in exhibits {
+    puzzle = exhibit.wall.puzzle
+    expect_badges_in_sight(stage, Scene(stage, puzzle.frame, sample_board(puzzle.pictures, seed)))
   }
 }
 
