@@ -74,7 +74,10 @@ The brief leaves some things open, and these are the choices that were made.
 - The letter shortcuts need a Latin keyboard layout.
 - A picture's shape label is in its bottom left corner. If a clip or a tag would cover it there, it
   moves to a clear corner, or else to any clear place on the picture. If there's none, it goes where
-  it's least covered. A crown or rings go with it, and the clips stay where they are.
+  it's least covered. The clips stay where they are.
+- A crown or rings sit beside the shape label. If they'd be under a clip or a tag there, or off their
+  picture, they move to a clear place on it, and so does the label if that's the only way to fit
+  both. With no room for both, the label comes first, and they go where least of them is hidden.
 
 ### Saving
 
@@ -275,6 +278,8 @@ is made. A board that's read from a save is checked to have each picture once.
 - That a shape label is clear of the clips and tags wherever its picture has room for it, inside a
   small margin. This is compared with trying every place, on random boards of all 24 walls. Chromium
   measures three boards.
+- That a crown or rings are on their picture and clear of the clips, the tags and the label, wherever
+  there's room for both. This is compared in the same way, and Chromium measures one board.
 - That a postcard is 1800 by 1200 and opaque, with each picture in its place and no hairline. The
   tests read the pixels of the file that Chromium downloads, for all 24 walls. On one wall each, they
   check that it's sharp, is the same in three windows, and has no crown, rings or labels.

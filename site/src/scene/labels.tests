@@ -59,15 +59,30 @@ fn has_room_for_both(
   across > label.width + badge.width + 0.1 or down > label.height + badge.height + 0.1
 }
 
+fn has_room_for_disc(picture: Area, radius: F64, others: [Area]) -> Bool {
+  room = picture.grown(-radius)
+  for down in 0..=40 {
+    for across in 0..=40 {
+      at = Point {
+        x: room.x + room.width * F64(across) / 40.0,
+        y: room.y + room.height * F64(down) / 40.0,
+      }
+
+      if room.contains(at) and others.all(other => other.distance(at) >= radius) { return true }
+    }
+  }
+
+  false
+}
+
 fn expect_labels_readable(stage: Stage, scene: Scene) {
   handles = handles_for(scene)
   faces = handles.map(handle => handle.area())
   for sprite in scene.sprites() {
-    places = place_labels(sprite, stage, handles)
+    places = place_labels(sprite, stage, handles, has_badge: false)
     label = on_stage(sprite, places.scale, places.shape, 29.0, 18.0)
     inside = sprite.area.grown(-3.0 * places.scale)
     expect is_on(inside, label)
-    expect is_clear(on_stage(sprite, places.scale, places.badge, 22.0, 22.0), [label])
     if not is_clear(label, faces) {
       expect room_for(inside, label, faces.map(face => face.grown(0.02))) is none
     }
@@ -75,10 +90,7 @@ fn expect_labels_readable(stage: Stage, scene: Scene) {
     // Labels that were in the clear are where they've always been.
     usual = Point { x: 17.5, y: -12.0 }
     if is_clear(on_stage(sprite, places.scale, usual, 29.0, 18.0).grown(0.001), faces) {
-      is_wide = sprite.picture.width > sprite.picture.height
       expect places.shape == usual
-      expect places.badge
-        == if is_wide { Point { x: 46.5, y: -14.0 } } else { Point { x: 14.5, y: -35.0 } }
     }
   }
 }
@@ -97,14 +109,30 @@ fn expect_badges_in_sight(stage: Stage, scene: Scene) {
   handles = handles_for(scene)
   faces = handles.map(handle => handle.area())
   for sprite in scene.sprites() {
-    places = place_labels(sprite, stage, handles)
+    places = place_labels(sprite, stage, handles, has_badge: true)
     label = on_stage(sprite, places.scale, places.shape, 29.0, 18.0)
-    badge = on_stage(sprite, places.scale, places.badge, 23.0, 23.0)
+    badge = on_stage(sprite, places.scale, places.badge else panic("it has one"), 23.0, 23.0)
     inside = sprite.area.grown(-3.0 * places.scale)
     roomy = faces.map(face => face.grown(0.02))
-    expect is_clear(badge, [label])
+    radius = 11.0 * places.scale - 0.001
+    expect label.distance(badge.center()) >= radius
     if not (is_on(sprite.area, badge) and is_clear(badge, faces)) {
       expect not has_room_for_both(sprite.area.grown(-0.02), inside, label, badge, roomy)
+      if faces.any(face => face.distance(badge.center()) < radius) {
+        expect not has_room_for_disc(sprite.area, radius + 0.6, faces + [label])
+      }
+    }
+
+    // Where both were in the clear, they're where they've always been.
+    usual = Point { x: 17.5, y: -12.0 }
+    is_wide = sprite.picture.width > sprite.picture.height
+    beside = if is_wide { Point { x: 46.5, y: -14.0 } } else { Point { x: 14.5, y: -35.0 } }
+    pair = [
+      on_stage(sprite, places.scale, usual, 29.0, 18.0),
+      on_stage(sprite, places.scale, beside, 23.0, 23.0),
+    ]
+    if pair.all(it => is_on(sprite.area, it.grown(0.002)) and is_clear(it, roomy)) {
+      expect places.shape == usual and places.badge == beside
     }
 
     // The label comes first.
@@ -128,6 +156,6 @@ test "with every corner covered, a label finds the room between two handles" {
     Handle { group: [], kind: :clip(:row), anchor: at, at }
   })
 
-  place = place_labels(sprite, wide_stage, handles).shape
+  place = place_labels(sprite, wide_stage, handles, has_badge: false).shape
   expect (place.x - 29.0).abs() < 0.1 and place.y == -12.0
 }

@@ -39,7 +39,8 @@ pub view Piece(sprite: Sprite) {
 
 view Labels(sprite: Sprite) {
   picture = sprite.picture
-  places = place_labels(sprite, screen.stage, hand.handles)
+  demands = game.wall.puzzle.demands.filter(demand => demand.pictures().has(picture))
+  places = place_labels(sprite, screen.stage, hand.handles, has_badge: not demands.is_empty())
   is_under_dots = hand.is_holding
     and hand.scene.on_floor(picture) is none
     and sprite.area.shorter_side() < labels_room
@@ -47,8 +48,8 @@ view Labels(sprite: Sprite) {
   <g class="labels" style.transform="translate({sprite.area.x}px, {sprite.area.bottom()}px)">
     <g class.under-dots={is_under_dots} style.scale={places.scale}>
       <Tag class="shape" text={picture.shape().text()} at={places.shape}/>
-      for demand in game.wall.puzzle.demands if demand.pictures().has(picture) key demand {
-        <Badge demand={demand} at={places.badge}/>
+      if places.badge is some(at) {
+        for demand in demands key demand { <Badge demand={demand} at={at}/> }
       }
     </g>
   </g>
