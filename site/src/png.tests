@@ -18,16 +18,27 @@ pub fn Bitmap.is_opaque(self) -> Bool {
   true
 }
 
+pub data Chunk { kind: Text, body: List<u8> }
+
+pub fn chunks_of(file: [u8]) -> List<Chunk> {
+  var chunks = List<Chunk>(), at = 8
+  while at < file.size {
+    end = at + 8 + number_at(file, at)
+    chunks.push(Chunk { kind: file[at + 4..at + 8].utf8_lossy(), body: file[at + 8..end] })
+    at = end + 4
+  }
+
+  chunks
+}
+
 pub fn read_png(file: [u8]) -> Bitmap {
   expect file[1..4] == "PNG".bytes and file[24] == 8 and file[25] is 2 | 6 and file[28] == 0
   (width, height) = (number_at(file, 16), number_at(file, 20))
   channels = if file[25] == 6 { 4 } else { 3 }
-  var packed = List<u8>(), at = 8
-  while at < file.size {
-    size = number_at(file, at)
-    expect file[at + 4..at + 8] != "tRNS".bytes
-    if file[at + 4..at + 8] == "IDAT".bytes { packed.extend(file[at + 8..at + 8 + size]) }
-    at += size + 12
+  var packed = List<u8>()
+  for chunk in chunks_of(file) {
+    expect chunk.kind != "tRNS"
+    if chunk.kind == "IDAT" { packed.extend(chunk.body) }
   }
 
   rows = inflate(packed[2..])

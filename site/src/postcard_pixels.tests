@@ -1,7 +1,7 @@
 // What's on a postcard, read from the pixels of the file that Chromium downloads.
 import test_tabs { BrowserTab, open_tab }
 import ./playing { hang_pair, move, open_saved, windows }
-import ./png { Bitmap, read_png }
+import ./png { Bitmap, chunks_of, read_png }
 import ./rules/museum { exhibits }
 import ./rules/notation { write }
 import ./rules/pictures { Picture }
@@ -127,6 +127,13 @@ test "every window gives the same postcard, and it's sharp" {
   expect (card.color(1402, 1099), card.color(1402, 1100)) == (backdrop(:cat), 0xb8452f)
   file = download(tab)
   for window in windows[1..] { expect download(open_saved("8", saved, window)) == file }
+}
+
+test "a postcard says once that it has 11,811 pixels a meter, both ways" {
+  tab = open_saved("8", SavedWall { hung: "heron | (whale / (teapot | cat))" }, windows[0])
+  resolutions = chunks_of(download(tab)).filter(chunk => chunk.kind == "pHYs")
+  expect resolutions.map(chunk => chunk.body) == [[0, 0, 0x2e, 0x23, 0, 0, 0x2e, 0x23, 1]]
+  expect tab.downloads()[0].name == "wall-8.png"
 }
 
 test "a postcard has no crown, rings, labels or brass" {
