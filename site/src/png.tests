@@ -1,5 +1,6 @@
 // Reads the pixels of a PNG, as far as a browser's own files need: eight bits to a channel, in RGB
 // or RGBA, and not interlaced. See RFC 2083, and RFC 1951 for the compression.
+import crc
 
 pub data Bitmap { width: Int, height: Int, channels: Int, bytes: List<u8> }
 
@@ -24,11 +25,23 @@ pub fn chunks_of(file: [u8]) -> List<Chunk> {
   var chunks = List<Chunk>(), at = 8
   while at < file.size {
     end = at + 8 + number_at(file, at)
+    expect file.be32(end) == crc.crc32(0, file[at + 4..end])
     chunks.push(Chunk { kind: file[at + 4..at + 8].utf8_lossy(), body: file[at + 8..end] })
     at = end + 4
   }
 
+  expect chunks.first()?.kind == "IHDR" and chunks.last()?.kind == "IEND"
   chunks
+}
+
+// How wide and high it prints, to a hundredth of an inch. A resolution only counts before the pixels.
+pub fn print_size(file: [u8]) -> Text {
+  chunks = chunks_of(file)
+  expect chunks.count(chunk => chunk.kind == "pHYs") == 1
+  found = chunks.first_where(chunk => chunk.kind is "pHYs" | "IDAT") else panic("there's one")
+  expect found.kind == "pHYs" and found.body.size == 9 and found.body[8] == 1
+  inches = [0, 4].map(at => F64(number_at(file, 16 + at)) / F64(number_at(found.body, at)) / 0.0254)
+  "{inches[0].to_fixed(2)} by {inches[1].to_fixed(2)}"
 }
 
 pub fn read_png(file: [u8]) -> Bitmap {

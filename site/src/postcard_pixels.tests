@@ -1,7 +1,7 @@
 // What's on a postcard, read from the pixels of the file that Chromium downloads.
 import test_tabs { BrowserTab, open_tab }
 import ./playing { hang_pair, move, open_saved, windows }
-import ./png { Bitmap, chunks_of, read_png }
+import ./png { Bitmap, chunks_of, print_size, read_png }
 import ./rules/museum { exhibits }
 import ./rules/notation { write }
 import ./rules/pictures { Picture }
@@ -38,7 +38,9 @@ fn download(tab: BrowserTab) -> List<u8> {
   before = tab.downloads().size
   tab.click("Save a postcard")
   expect tab.downloads().size == before + 1
-  tab.downloads()[before].body
+  file = tab.downloads()[before].body
+  expect print_size(file) == "6.00 by 4.00"
+  file
 }
 
 fn postcard_from(tab: BrowserTab) -> Bitmap {
