@@ -151,6 +151,8 @@ And the rest:
   key down is one press.
 - It's 1800 pixels wide and 1200 high, in any window, and no pixel is transparent. It has only the
   pictures, with no frame, labels, crowns, rings or clips.
+- It records its resolution, once, as 300 dots an inch both ways. So its actual size is six inches by
+  four.
 - The wall is as large as fits, and is never turned. One that isn't 3:2 is in the middle, between
   two margins of the placard's cream.
 - Each edge is put on the nearest whole pixel, so that no hairline shows. A picture's width or
@@ -283,6 +285,8 @@ is made. A board that's read from a save is checked to have each picture once.
 - That a postcard is 1800 by 1200 and opaque, with each picture in its place and no hairline. The
   tests read the pixels of the file that Chromium downloads, for all 24 walls. On one wall each, they
   check that it's sharp, is the same in three windows, and has no crown, rings or labels.
+- That each of those files is a sound PNG that prints at six inches by four, and that marking one
+  changes nothing else in it.
 - When a postcard is offered, its name, that it's of the wall at the press, and that it changes
   nothing. A failure is tested with a painter that's made to fail, since a test can't stop a picture
   from loading. A missing, a damaged and a stalled picture were each tried by hand on the built site.
@@ -307,7 +311,7 @@ A postcard usually took under 0.1 s, and now and then a second or so.
 
 | In site/ | What it has |
 |-|-|
-| src/rules/ | The puzzle, in whole numbers, with nearly all the claims. Start at layout.stet. What the claims mean by a block, a side and a move is in meaning.stet, sides.stet and moves.stet. Hints start at hint.stet, and truth.stet says what a true verdict is. postcard.stet lays out a postcard |
+| src/rules/ | The puzzle, in whole numbers, with nearly all the claims. Start at layout.stet. What the claims mean by a block, a side and a move is in meaning.stet, sides.stet and moves.stet. Hints start at hint.stet, and truth.stet says what a true verdict is. postcard.stet lays out a postcard, and resolution.stet marks its file |
 | src/scene/ | Where pictures, labels, handles, dots and a hint's marks are drawn, and which dot a pointer means |
 | src/state/ | The game, the hand, dragging, keys, the hint, saving, postcards and the list of unfinished walls |
 | src/views/ | The stage, the placard and the dialogs, each with its style sheet |

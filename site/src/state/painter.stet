@@ -2,6 +2,7 @@
 import browser
 import ../rules/pictures { Picture }
 import ../rules/postcard { Cell, card_height, card_width }
+import ../rules/resolution { with_resolution }
 
 // The placard's cream, for the margins beside a wall that isn't 3:2.
 const paper = "#fbf5e6"
@@ -30,7 +31,7 @@ fn png_of(cells: [Cell]) -> List<u8> {
   }
 
   file = await canvas.convert_to_blob(type: "image/png")
-  (await file.array_buffer()).list()
+  with_resolution((await file.array_buffer()).list())
 }
 
 fn load(picture: Picture) -> HTMLImageElement {
