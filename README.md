@@ -44,8 +44,8 @@ The brief leaves some things open, and these are the choices that were made.
 - A piece docks along the whole side of a picture, or of a run of neighbors in a row or a column.
 - An arrangement is whatever docking can build. So a pinwheel, which has no straight seam right
   across it, doesn't count. No wall needs one.
-- Where four pictures meet at a point, the dots and clips follow how they were docked, as two rows
-  or as two columns.
+- Where four pictures meet at a point, the dots, the clips and the hints follow how they were docked,
+  as two rows or as two columns.
 - After a picture's name, a screen reader is told its shape and where the stage shows it, as in
   "3 by 1, on the floor with the Moon, in a group of 4 by 1". What's in hand is shown on the floor,
   and is told so. A clip or a tag tells the shape of what it carries.
@@ -160,7 +160,7 @@ And the rest:
 - If it can't be made, nothing is downloaded, and the placard and a screen reader say "The postcard
   couldn't be made." They do so even if the player has moved on since the press. That goes at the
   next try, or when the board or the wall changes. A picture that hasn't come after 30 seconds counts
-  as one that won't load.
+  as one that won't load. While a picture's request hangs, trying again may fail again.
 
 ### What's proved
 
@@ -205,9 +205,9 @@ Saving:
 - When a tab takes in another's save, a wall that's solved in either stays solved. Where only one of
   them has changed a wall, that one's board is kept.
 
-The rest of saving is only tested: that a tab takes in the others' saves before its own, whose board
-wins where both have moved, that each move reaches the browser's storage, under the right wall, and
-that the board and the solution read back as they were.
+The rest of saving is only tested: that a tab knows what it has saved, and takes in the others' saves
+before its own, and whose board wins where both have moved. So is that each move reaches the
+browser's storage, under the right wall, and that the board and the solution read back as they were.
 
 Hints:
 
@@ -313,7 +313,7 @@ A postcard usually took under 0.1 s, and now and then a second or so.
 |-|-|
 | src/rules/ | The puzzle, in whole numbers, with nearly all the claims. Start at layout.stet. What the claims mean by a block, a side and a move is in meaning.stet, sides.stet and moves.stet. Hints start at hint.stet, and truth.stet says what a true verdict is. postcard.stet lays out a postcard, and resolution.stet marks its file |
 | src/scene/ | Where pictures, labels, handles, dots and a hint's marks are drawn, and which dot a pointer means |
-| src/state/ | The game, the hand, dragging, keys, the hint, saving, postcards and the list of unfinished walls |
+| src/state/ | The game, the hand, dragging, keys, the hint, saving, postcards and the list of unfinished walls. progress.stet merges other tabs' saves |
 | src/views/ | The stage, the placard and the dialogs, each with its style sheet |
 | public/pictures/ | The eighteen pictures |
 
