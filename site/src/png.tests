@@ -34,7 +34,8 @@ pub fn chunks_of(file: [u8]) -> List<Chunk> {
   chunks
 }
 
-// How wide and high it prints, to a hundredth of an inch. A resolution only counts before the pixels.
+// How wide and high it prints, to a hundredth of an inch. A resolution only counts before the
+// pixels.
 pub fn print_size(file: [u8]) -> Text {
   chunks = chunks_of(file)
   expect chunks.count(chunk => chunk.kind == "pHYs") == 1
