@@ -52,6 +52,7 @@ The brief leaves some things open, and these are the choices that were made.
 - Putting a piece back where it was is no move, and leaves Undo and Redo as they were.
 - "Start over" takes one press, and can be undone. It keeps its place beside Hint, and is disabled
   while a piece is in hand. So it's never where "Put down" or "Take apart" just was, in any window.
+- "Next wall" can overlap the place of the next wall's "Start over", and Undo mends a stray press.
 - If another tab has moved this wall's pictures, its board wins over a step that was begun here.
 - A wall's address always means the same wall, since links and saves hold nothing else.
 - A damaged field in a save costs only that field, and a damaged block's pictures go back to the
@@ -91,6 +92,7 @@ And the rest:
 
 - If a save fails, a notice says so. The tab keeps what it couldn't save, the choice of sound too,
   and saves it all with its next move that has room. The notice then goes, until the next failure.
+- On a phone, that notice covers the placard's buttons until it's dismissed.
 - If another tab has meanwhile saved a move on the same wall, its board wins. A wall that was solved
   in either tab stays solved.
 - Erasing the site's data erases what was saved, in open tabs too, but not what's waiting to be.
