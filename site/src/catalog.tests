@@ -2,9 +2,10 @@
 import clock { FakeClock }
 import json
 import test_tabs { BrowserTab, css, open_blank_tab, open_tab, role, wait }
-import ./playing { is_solved, move, on_floor }
 import ./rules/wall_id { WallId }
 import ./state/saved { SavedWall }
+import ./support/opening { open_with_save, phone }
+import ./support/playing { is_solved, move, on_floor, tally }
 
 with test_tabs
 
@@ -57,7 +58,7 @@ test "a group begins a wall but a hint doesn't, and once it's solved it's never 
   expect is_solved(tab) and listed(tab).is_empty()
   tab.click("Start over")
   move(tab, "Moon", "Hang in the frame")
-  expect listed(tab).is_empty() and tab.texts(css(".tally")) == ["0/24"]
+  expect listed(tab).is_empty() and tally(tab) == "0/24"
 }
 
 // It's 09:00 UTC on 28 February, which is an hour before midnight in Honolulu.
@@ -89,9 +90,7 @@ test "daily walls come first, from the latest, and then surprises by size and nu
 
 test "an older save is listed without its nonsense, and is left as it was" {
   saved = `{"huge-1": {"hung": "fox"}, "small-7": {"hung": "fox"}, "large-4821": {"hung": "whale"}}`
-  tab = open_blank_tab()
-  tab.store(:local, "walls", saved)
-  tab.visit("/")
+  tab = open_with_save(saved)
   expect listed(tab) == ["large-4821"]
   expect tab.stored(:local, "walls") == saved and tab.stored_keys(:local) == ["walls"]
 }
@@ -130,24 +129,20 @@ test "a wall that couldn't be saved is listed for as long as the page is open" {
   expect listed(tab) == ["small-7"] and on_floor(tab) == 3
 }
 
-fn open_catalog_on_a_phone(begun: [Text]) -> BrowserTab {
+// A save in which each of these walls has one picture in its frame.
+fn save_with_begun(keys: [Text]) -> Text {
   var walls = Map<Text, SavedWall>()
-  for key in begun {
+  for key in keys {
     wall = WallId.parse(key)?.wall() else panic("the key names no wall")
     walls[key] = SavedWall { hung: wall.puzzle.pictures[0].name }
   }
 
-  tab = open_blank_tab()
-  tab.resize(390, 800)
-  tab.store(:local, "walls", json.encode(walls))
-  tab.visit("/")
-  tab.click("All walls")
-  tab
+  json.encode(walls)
 }
 
 fn expect_to_fit(tab: BrowserTab) {
   catalog = tab.bounding_box(role(:dialog))
-  expect catalog.x >= 0.0 and catalog.x + catalog.width <= 390.0
+  expect catalog.x >= 0.0 and catalog.x + catalog.width <= F64(phone.0)
   for part in ["html", "dialog", ".unfinished .entry:last-child"] {
     expect not tab.overflows_horizontally(css(part))
   }
@@ -155,18 +150,22 @@ fn expect_to_fit(tab: BrowserTab) {
 
 test "all of 200 walls are listed on a phone, and the last can be scrolled to" {
   set_time_limit(2m)
-  tab = open_catalog_on_a_phone(List.filled_by(200, index => "large-{index * 499}"))
+  save = save_with_begun(List.filled_by(200, index => "large-{index * 499}"))
+  tab = open_with_save(save, window: phone)
+  tab.click("All walls")
   expect tab.count(entries) == 200
   expect_to_fit(tab)
   tab.scroll_by(role(:dialog), 0.0, 100_000.0)
   last = tab.bounding_box("A large surprise, No. 99301")
-  expect last.y >= 0.0 and last.y + last.height <= 800.0
+  expect last.y >= 0.0 and last.y + last.height <= F64(phone.1)
   tab.tap("A large surprise, No. 99301")
   expect tab.address() == "/?wall=large-99301" and on_floor(tab) == 5
 }
 
 test "the farthest dates and the longest number are listed, and fit a phone" {
-  tab = open_catalog_on_a_phone(["0000-01-01", "9999-12-31", "medium--9223372036854775808"])
+  save = save_with_begun(["0000-01-01", "9999-12-31", "medium--9223372036854775808"])
+  tab = open_with_save(save, window: phone)
+  tab.click("All walls")
   expect tab.count(entries) == 3
   expect_to_fit(tab)
 }

@@ -1,6 +1,6 @@
 // On the first wall, the frame runs from 127 to 793 across the stage, and from 74 down to 474.
 import test_tabs { BrowserTab, css, open_tab, wait }
-import ./playing { gap, hang_pair, move, on_floor }
+import ./support/playing { gap, hang_pair, move, on_floor }
 
 with test_tabs
 

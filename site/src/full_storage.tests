@@ -1,7 +1,7 @@
 // Saving after the browser's storage has been full, while other tabs save too.
 import test_tabs { BrowserTab, css, open_tab }
-import ./playing { gap, hang_pair, is_solved, move, shows_notice }
 import ./rules/pictures { Picture }
+import ./support/playing { gap, hang_pair, is_solved, move, saved_text, shows_notice, tally }
 
 with test_tabs
 
@@ -10,8 +10,6 @@ fn in_frame(tab: BrowserTab) -> List<Text> {
   hung = Picture.all.filter(it => tab.count(css("#piece-{it.name}:not(.on-floor)")) == 1)
   hung.map(picture => "{picture.name}")
 }
-
-fn tally(tab: BrowserTab) -> Text { tab.texts(css(".tally")).join("") }
 
 fn hang_in_another_tab(wall: Int, picture: Str) {
   tab = open_tab("/?wall={wall}")
@@ -44,7 +42,7 @@ test "a tab saves again once there's room, though another has saved meanwhile" {
   expect not shows_notice(tab) and tab.is_enabled("Undo")
   fresh = open_tab("/?wall=1")
   expect tally(fresh) == "1/24" and is_solved(fresh) and fresh_frame(8) == ["whale"]
-  expect (fresh.stored(:local, "walls") else "").contains(`"hung":"fox | cat"`)
+  expect saved_text(fresh).contains(`"hung":"fox | cat"`)
 
   // The next failure is told too.
   tab.click("Next wall")

@@ -1,5 +1,5 @@
 import test_tabs { css, open_tab, role, wait }
-import ./playing { hint }
+import ./support/playing { hint }
 
 with test_tabs
 

@@ -1,18 +1,15 @@
-import test_tabs { BrowserTab, css, open_blank_tab, open_tab }
-import ./playing {
-  ask_for_step, gap, hang_pair, hint, is_solved, move, on_floor, open_saved, windows,
-}
+import test_tabs { css, open_tab }
 import ./state/saved { SavedWall }
+import ./support/opening { open_saved, open_with_save }
+import ./support/playing { ask_for_step, gap, hang_pair, hint, is_solved, move, on_floor, tally }
 
 with test_tabs
 
 const on_the_way = "You're on the way."
 const one_down = "A dead end. 1 picture has to come down."
 
-fn open_hung(key: Str, hung: Str) -> BrowserTab { open_saved(key, SavedWall { hung }, windows[0]) }
-
 test "one move from an answer of the player's own, the hint is that move" {
-  tab = open_hung("23", "(cat / peaks) | (whale / (dunes | teapot))")
+  tab = open_saved("23", SavedWall { hung: "(cat / peaks) | (whale / (dunes | teapot))" })
   saved = tab.stored(:local, "walls")
   expect tab.is_visible("Yours is 89:52, too narrow") and hint(tab).is_empty()
   tab.click("Hint")
@@ -24,7 +21,7 @@ test "one move from an answer of the player's own, the hint is that move" {
   }
 
   tab.click("Do it")
-  expect is_solved(tab) and tab.texts(css(".tally")) == ["1/24"] and tab.is_focused("Next wall")
+  expect is_solved(tab) and tally(tab) == "1/24" and tab.is_focused("Next wall")
   tab.press("h")
   expect hint(tab).is_empty() and tab.is_disabled("Hint")
   tab.click("Undo")
@@ -32,7 +29,7 @@ test "one move from an answer of the player's own, the hint is that move" {
 }
 
 test "a swap mends a full frame that misses a demand" {
-  tab = open_hung("19", "balloon | (peaks / (moon | dunes))")
+  tab = open_saved("19", SavedWall { hung: "balloon | (peaks / (moon | dunes))" })
   ask_for_step(tab)
   expect hint(tab) == ["A dead end, but one swap would mend it.", "Swap the Moon with the Dunes."]
   tab.click("Do it")
@@ -40,7 +37,7 @@ test "a swap mends a full frame that misses a demand" {
 }
 
 test "a picture comes down where no swap would do, and that's saved" {
-  tab = open_hung("13", "(cat | teapot) / (fox | whale)")
+  tab = open_saved("13", SavedWall { hung: "(cat | teapot) / (fox | whale)" })
   ask_for_step(tab)
   expect hint(tab) == [one_down, "Put down the Fox."]
   tab.click("Do it")
@@ -51,7 +48,7 @@ test "a picture comes down where no swap would do, and that's saved" {
 }
 
 test "two pictures come down one at a time, and two more steps solve the wall" {
-  tab = open_hung("23", "((((dunes | heron) / teapot) | peaks) / whale) | cat")
+  tab = open_saved("23", SavedWall { hung: "((((dunes | heron) / teapot) | peaks) / whale) | cat" })
   ask_for_step(tab)
   expect hint(tab) == ["A dead end. 2 pictures have to come down.", "Put down the Dunes."]
   tab.click("Do it")
@@ -72,7 +69,7 @@ test "a group on the floor is docked whole, or else taken apart" {
     ("balloon | peaks", "moon | dunes", "Take apart the Moon and Dunes.", 2),
     ("", "moon | dunes", "Hang the Moon and Dunes in the frame.", 2),
   )
-  tab = open_saved("19", SavedWall { hung, floor: [group] }, windows[0])
+  tab = open_saved("19", SavedWall { hung, floor: [group] })
   ask_for_step(tab)
   expect hint(tab) == [on_the_way, step]
   tab.click("Do it")
@@ -82,23 +79,19 @@ test "a group on the floor is docked whole, or else taken apart" {
 test "an old save's count of hints is ignored, and another tab's move takes the hint away" {
   old_save =
     `{"1": {"solution": "fox | cat"}, "5": {"hung": "balloon / dunes / lighthouse", "hints": 2}}`
-  tab = open_blank_tab()
-  tab.store(:local, "walls", old_save)
-  tab.visit("/?wall=5")
+  tab = open_with_save(old_save, address: "/?wall=5")
   expect on_floor(tab) == 0 and tab.is_visible("Yours is 1:4, too narrow") and hint(tab).is_empty()
   ask_for_step(tab)
   expect hint(tab) == [one_down, "Put down the Lighthouse."]
   expect tab.stored(:local, "walls") == old_save
   open_tab("/?wall=5").click("Start over")
   expect on_floor(tab) == 3 and hint(tab).is_empty() and tab.count("Do it") == 0
-  expect tab.texts(css(".tally")) == ["1/24"]
+  expect tally(tab) == "1/24"
 }
 
 test "asking neither mends nor sets aside a damaged save, and doesn't begin a new one" {
   saved: Text? = each(none, `{"5": {"hung": "dunes", "floor": 7}}`, `{"5": {"hu`)
-  tab = open_blank_tab()
-  tab.store(:local, "walls", saved)
-  tab.visit("/?wall=5")
+  tab = open_with_save(saved, address: "/?wall=5")
   keys = tab.stored_keys(:local)
   ask_for_step(tab)
   expect hint(tab).size == 2
@@ -106,7 +99,7 @@ test "asking neither mends nor sets aside a damaged save, and doesn't begin a ne
 }
 
 test "Do it moves nothing if another tab has changed the board unheard" {
-  tab = open_hung("5", "balloon / dunes / lighthouse")
+  tab = open_saved("5", SavedWall { hung: "balloon / dunes / lighthouse" })
   ask_for_step(tab)
   others = `{"5": {"hung": "lighthouse | dunes"}}`
   tab.store(:local, "walls", others, is_heard: false)
@@ -148,7 +141,7 @@ test "a hint goes when the player leaves the wall, but not when another wall is 
 }
 
 test "a hint is about the board before a piece was picked up, and outlasts putting it back" {
-  tab = open_hung("13", "(cat | teapot) / (fox | whale)")
+  tab = open_saved("13", SavedWall { hung: "(cat | teapot) / (fox | whale)" })
   tab.click("Fox")
   tab.click("Hint")
   tab.press("h")
@@ -159,7 +152,7 @@ test "a hint is about the board before a piece was picked up, and outlasts putti
 }
 
 test "with another piece in hand, Do it puts that back and makes only its own step" {
-  tab = open_hung("13", "(cat | teapot) / (fox | whale)")
+  tab = open_saved("13", SavedWall { hung: "(cat | teapot) / (fox | whale)" })
   ask_for_step(tab)
   move(tab, "Cat", "Do it")
   expect on_floor(tab) == 1 and tab.count(css("#piece-fox.on-floor")) == 1

@@ -1,5 +1,5 @@
 import test_tabs { css, open_tab }
-import ./playing { gap, hang_pair, is_solved, on_floor }
+import ./support/playing { gap, hang_pair, is_solved, on_floor }
 
 with test_tabs
 

@@ -1,7 +1,8 @@
 // How a hint's step is marked on the stage.
 import test_tabs { BoundingBox, BrowserTab, css }
-import ./playing { ask_for_step, hint, is_solved, open_saved, windows }
 import ./state/saved { SavedWall }
+import ./support/opening { each_window, open_saved, phone }
+import ./support/playing { ask_for_step, hint, is_solved }
 
 with test_tabs
 
@@ -26,7 +27,7 @@ fn expect_marked(tab: BrowserTab, names: [Str]) {
 const nearly_done = SavedWall { hung: "(cat / peaks) | (whale / (dunes | teapot))" }
 
 test "a docking marks its picture, its target and the side, once the step is asked for" {
-  tab = open_saved("23", nearly_done, windows[each(0..windows.size)])
+  tab = open_saved("23", nearly_done, window: each_window())
   tab.click("Hint")
   expect tab.count(css(".marks")) == 0
   tab.click("Hint")
@@ -39,7 +40,7 @@ test "a docking marks its picture, its target and the side, once the step is ask
 }
 
 test "a swap marks both pictures, hanging marks the frame, and putting down marks the floor" {
-  tab = open_saved("19", SavedWall { hung: "balloon | (peaks / (moon | dunes))" }, windows[0])
+  tab = open_saved("19", SavedWall { hung: "balloon | (peaks / (moon | dunes))" })
   frame = tab.bounding_box(css("#stage .backing"))
   ask_for_step(tab)
   expect_marked(tab, ["moon", "dunes"])
@@ -55,7 +56,7 @@ test "a swap marks both pictures, hanging marks the frame, and putting down mark
 }
 
 test "the step's dot stands out, and is drawn last, only while its piece is in hand" {
-  tab = open_saved("23", nearly_done, windows[1])
+  tab = open_saved("23", nearly_done, window: phone)
   ask_for_step(tab)
   tab.click("Peaks")
   expect tab.count(css(".hinted")) == 0 and tab.count(css(".marked-place")) == 0
@@ -69,7 +70,7 @@ test "the step's dot stands out, and is drawn last, only while its piece is in h
 
 test "either picture of a swap has the other's dot stand out" {
   (held, dot) = each(("Moon", "Swap with the Dunes"), ("Dunes", "Swap with the Moon"))
-  tab = open_saved("19", SavedWall { hung: "balloon | (peaks / (moon | dunes))" }, windows[0])
+  tab = open_saved("19", SavedWall { hung: "balloon | (peaks / (moon | dunes))" })
   ask_for_step(tab)
   tab.click(held)
   expect tab.name_of(css(".hinted")) == dot
@@ -82,14 +83,14 @@ test "a step that has no dot has its button stand out" {
     (SavedWall { hung: "balloon / dunes / moon" }, "Dunes", "Put down"),
     (SavedWall { hung: "balloon | peaks", floor: ["moon | dunes"] }, "Dunes", "Take apart"),
   )
-  tab = open_saved("19", saved, windows[0])
+  tab = open_saved("19", saved)
   ask_for_step(tab)
   tab.click(held)
   expect tab.texts(css(".hinted")) == [button]
 }
 
 test "a dot keeps the focus when the hint moves it to the top" {
-  tab = open_saved("23", nearly_done, windows[0])
+  tab = open_saved("23", nearly_done)
   tab.click("Heron")
   tab.focus("Dock right of the Peaks")
   for _ in 0..2 { tab.press("h") }
@@ -101,7 +102,7 @@ test "a dot keeps the focus when the hint moves it to the top" {
 
 test "a picture that's too small to see marked has its tag marked too" {
   hung = "dunes | (lighthouse / (whale | (cat / (peaks | (fox / lemons)))))"
-  tab = open_saved("24", SavedWall { hung }, windows[1])
+  tab = open_saved("24", SavedWall { hung }, window: phone)
   ask_for_step(tab)
   expect hint(tab)[1] == "Put down the Cat."
   expect tab.name_of(css(".handle:has(.marked-tag)")) == "Tag for the Cat"

@@ -1,16 +1,15 @@
 // What's in sight on a phone, and in other small windows.
 import test_tabs { BoundingBox, BrowserTab, css, role }
-import ./playing { ask_for_step, hint, is_solved, open_saved, windows }
 import ./rules/museum { exhibits }
 import ./rules/notation { write }
 import ./rules/postcard { Cell }
 import ./rules/samples { sample_board }
 import ./state/painter { Painter }
 import ./state/saved { SavedWall }
+import ./support/opening { desktop, each_window, open_saved, phone, phone_on_its_side }
+import ./support/playing { ask_for_step, hint, is_solved }
 
 with test_tabs
-
-const phone = (390, 800)
 
 const spiral = SavedWall {
   hung: "dunes | (lighthouse / (whale | (cat / (peaks | (fox / lemons)))))",
@@ -36,7 +35,7 @@ fn expect_all_in_sight(tab: BrowserTab) {
 
 test "on the most crowded wall, the hint and all else are in sight, and the steps solve it" {
   set_time_limit(2m)
-  tab = open_saved("24", spiral, phone)
+  tab = open_saved("24", spiral, window: phone)
   ask_for_step(tab)
   given = hint(tab)
   expect given.size == 2 and given[0] == "A dead end. 4 pictures have to come down."
@@ -63,7 +62,7 @@ test "on any wall, all is in sight with or without a hint, and with or without a
   puzzle = exhibits[index].wall.puzzle
   var saved = SavedWall {}
   saved.keep(sample_board(puzzle.pictures, u32(index)), puzzle)
-  tab = open_saved("{index + 1}", saved, phone)
+  tab = open_saved("{index + 1}", saved, window: phone)
   for _ in 0..3 {
     expect_all_in_sight(tab)
     tab.press_in(puzzle.pictures[0].title, "enter")
@@ -75,7 +74,7 @@ test "on any wall, all is in sight with or without a hint, and with or without a
 
 test "all is in sight with a step that names all seven pictures" {
   floor: List<Text> = ["((whale / peaks) | lemons | fox) / (lighthouse | dunes)"]
-  tab = open_saved("24", SavedWall { hung: "cat", floor }, phone)
+  tab = open_saved("24", SavedWall { hung: "cat", floor }, window: phone)
   ask_for_step(tab)
   expect hint(tab)[1] == "Dock the Whale, Peaks, Lemons, Fox, Lighthouse and Dunes left of the Cat."
   expect_all_in_sight(tab)
@@ -83,7 +82,7 @@ test "all is in sight with a step that names all seven pictures" {
 
 // Otherwise a second press would miss, and a third might land on "Do it".
 test "the Hint button stays where it is as the hint grows" {
-  tab = open_saved(each("2", "24"), SavedWall {}, windows[each(0..windows.size)])
+  tab = open_saved(each("2", "24"), SavedWall {}, window: each_window())
   before = tab.bounding_box("Hint")
   for _ in 0..2 {
     tab.click("Hint")
@@ -92,8 +91,8 @@ test "the Hint button stays where it is as the hint grows" {
 }
 
 test "in a low window, a hint is brought into sight" {
-  window = each((390, 380), (1280, 480), (844, 390))
-  tab = open_saved("24", spiral, window)
+  window = each((390, 380), (1280, 480), phone_on_its_side)
+  tab = open_saved("24", spiral, window: window)
   for _ in 0..2 {
     tab.press("h")
     expect is_in((window.0, window.1 + 1), tab.bounding_box(css("#hint")))
@@ -113,8 +112,12 @@ fn expect_clear_of_the_footer(tab: BrowserTab, window: (Int, Int), target: Str) 
 
 test "a finished wall's buttons and a postcard's failure are in sight" with Painter = Broken {} {
   set_time_limit(2m)
-  (number, window) = (each(8, 22, 24), each(phone, (1280, 800)))
-  tab = open_saved("{number}", SavedWall { hung: write(exhibits[number - 1].wall.answer) }, window)
+  (number, window) = (each(8, 22, 24), each(phone, desktop))
+  tab = open_saved(
+    "{number}",
+    SavedWall { hung: write(exhibits[number - 1].wall.answer) },
+    window: window,
+  )
   for target in ["Next wall", "Save a postcard"] { expect_clear_of_the_footer(tab, window, target) }
   if window == phone { expect_all_in_sight(tab) }
 
@@ -127,8 +130,8 @@ test "a finished wall's buttons and a postcard's failure are in sight" with Pain
 }
 
 test "in a low window, a postcard's failure is brought into sight" with Painter = Broken {} {
-  window = each((320, 640), (1280, 480), (844, 390))
-  tab = open_saved("24", SavedWall { hung: write(exhibits[23].wall.answer) }, window)
+  window = each((320, 640), (1280, 480), phone_on_its_side)
+  tab = open_saved("24", SavedWall { hung: write(exhibits[23].wall.answer) }, window: window)
   tab.click("Save a postcard")
   expect_clear_of_the_footer(tab, window, role(:alert))
 }

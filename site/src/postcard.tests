@@ -2,10 +2,11 @@
 import sim
 import tasks
 import test_tabs { BrowserTab, css, open_tab, wait }
-import ./playing { hang_pair, is_solved, move, on_floor, open_saved, windows }
 import ./rules/postcard { Cell }
 import ./state/painter { Painter }
 import ./state/saved { SavedWall }
+import ./support/opening { open_saved }
+import ./support/playing { hang_pair, is_solved, move, on_floor, tally }
 
 with test_tabs
 
@@ -56,12 +57,12 @@ test "a postcard is offered just when the placard says that there's no gap" {
   tab.press("escape")
   expect tab.is_visible(button)
   tab.click("Start over")
-  expect tab.texts(css(".tally")) == ["1/24"] and not tab.is_visible(button)
+  expect tally(tab) == "1/24" and not tab.is_visible(button)
 }
 
 test "a full frame that misses a demand has no postcard" {
   hung = "(fox | train) / ((balloon / moon) | fish | lighthouse)"
-  tab = open_saved("22", SavedWall { hung }, windows[0])
+  tab = open_saved("22", SavedWall { hung })
   expect tab.is_visible("Yours is 3:2, an exact fit") and not tab.is_visible(button)
 }
 
@@ -71,7 +72,7 @@ test "a postcard is named after its wall's address" {
     ("small-27", "lighthouse | ((whale | dunes) / teapot)"),
     ("2027-02-24", "(peaks | boat) / (dunes | (fish / train))"),
   )
-  tab = open_saved(key, SavedWall { hung }, windows[0])
+  tab = open_saved(key, SavedWall { hung })
   tab.click(button)
   wait(1s)
   expect names(tab) == ["wall-{key}.png"]

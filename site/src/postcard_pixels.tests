@@ -1,12 +1,13 @@
 // What's on a postcard, read from the pixels of the file that Chromium downloads.
 import test_tabs { BrowserTab, open_tab }
-import ./playing { hang_pair, move, open_saved, windows }
-import ./png { Bitmap, chunks_of, print_size, read_png }
 import ./rules/museum { exhibits }
 import ./rules/notation { write }
 import ./rules/pictures { Picture }
 import ./rules/postcard { Cell, cells_for }
 import ./state/saved { SavedWall }
+import ./support/opening { open_saved, phone, phone_on_its_side }
+import ./support/playing { hang_pair, move }
+import ./support/png { Bitmap, chunks_of, print_size, read_png }
 
 with test_tabs
 
@@ -114,7 +115,7 @@ test "a postcard shows the wall as it's hung now, and is the same after a reload
 test "every window gives the same postcard, and it's sharp" {
   set_time_limit(2m)
   saved = SavedWall { hung: "heron | (whale / (teapot | cat))" }
-  tab = open_saved("8", saved, windows[0])
+  tab = open_saved("8", saved)
   card = postcard_from(tab)
   expect_shows(card, [
     at(:heron, 0, 0, 600, 1200),
@@ -128,11 +129,13 @@ test "every window gives the same postcard, and it's sharp" {
   expect (card.color(602, 1064), card.color(602, 1065)) == (backdrop(:teapot), 0x2b3556)
   expect (card.color(1402, 1099), card.color(1402, 1100)) == (backdrop(:cat), 0xb8452f)
   file = download(tab)
-  for window in windows[1..] { expect download(open_saved("8", saved, window)) == file }
+  for window in [phone, phone_on_its_side] {
+    expect download(open_saved("8", saved, window: window)) == file
+  }
 }
 
 test "a postcard says once that it has 11,811 pixels a meter, both ways" {
-  tab = open_saved("8", SavedWall { hung: "heron | (whale / (teapot | cat))" }, windows[0])
+  tab = open_saved("8", SavedWall { hung: "heron | (whale / (teapot | cat))" })
   resolutions = chunks_of(download(tab)).filter(chunk => chunk.kind == "pHYs")
   expect resolutions.map(chunk => chunk.body) == [[0, 0, 0x2e, 0x23, 0, 0, 0x2e, 0x23, 1]]
   expect tab.downloads()[0].name == "wall-8.png"
@@ -141,7 +144,7 @@ test "a postcard says once that it has 11,811 pixels a meter, both ways" {
 test "a postcard has no crown, rings, labels or brass" {
   set_time_limit(2m)
   hung = "(fox | train) / (fish | (balloon / moon) | lighthouse)"
-  card = postcard_from(open_saved("22", SavedWall { hung }, windows[0]))
+  card = postcard_from(open_saved("22", SavedWall { hung }))
   expect_shows(card, [
     at(:fox, 0, 0, 450, 450),
     at(:train, 450, 0, 1350, 450),
@@ -162,6 +165,6 @@ test "no wall's postcard has a hairline, whatever its shape" {
   set_time_limit(3m)
   index = each(0..exhibits.size)
   answer = exhibits[index].wall.answer
-  tab = open_saved("{index + 1}", SavedWall { hung: write(answer) }, windows[0])
+  tab = open_saved("{index + 1}", SavedWall { hung: write(answer) })
   expect_shows(postcard_from(tab), cells_for(answer))
 }

@@ -1,12 +1,13 @@
 // What a finger really hits on a crowded wall. The tests in scene/ try many more walls, but without
 // a browser.
 import test_tabs { BoundingBox, BrowserTab, css }
-import ./playing { hint, open_saved, windows }
 import ./rules/edges
 import ./rules/edits
 import ./rules/notation { block_of, write }
 import ./rules/pictures { Picture }
 import ./state/saved { SavedWall }
+import ./support/opening { desktop, each_window, open_saved, phone, phone_on_its_side }
+import ./support/playing { hint, saved_text }
 import ./views/wording { describe, names }
 
 with test_tabs
@@ -20,7 +21,7 @@ fn held(tab: BrowserTab) -> Int { tab.count(css(`.piece[aria-pressed="true"]`)) 
 
 test "a tap on the Sailboat's middle picks it up, though there's a seam on two sides of it" {
   (key, hung) = crowded[0]
-  tab = open_saved(key, SavedWall { hung }, (390, 800))
+  tab = open_saved(key, SavedWall { hung }, window: phone)
   tab.tap(css("#piece-boat image"))
   expect tab.attribute("Sailboat", "aria-pressed") == "true" and held(tab) == 1
 }
@@ -29,7 +30,7 @@ test "a tap on the Sailboat's middle picks it up, though there's a seam on two s
 test "a tap picks up any picture, by its middle or its tag, and any clip's group" {
   set_time_limit(2m)
   (key, hung) = crowded[each(0..crowded.size)]
-  tab = open_saved(key, SavedWall { hung }, windows[each(0..windows.size)])
+  tab = open_saved(key, SavedWall { hung }, window: each_window())
   for picture in block_of(hung).pictures() {
     tag = css(`[aria-label="Tag for the ` + picture.title + `"]`)
     tab.tap(if tab.count(tag) == 1 { tag } else { css("#piece-{picture.name} image") })
@@ -48,7 +49,7 @@ test "a tap picks up any picture, by its middle or its tag, and any clip's group
 
 test "a picture's label stays on it, and hides under half of it" {
   (key, hung) = crowded[each(0..crowded.size)]
-  tab = open_saved(key, SavedWall { hung }, windows[each(0..windows.size)])
+  tab = open_saved(key, SavedWall { hung }, window: each_window())
   for picture in block_of(hung).pictures() {
     image = tab.bounding_box(css("#piece-{picture.name} image"))
     label = tab.bounding_box(css("#piece-{picture.name} .tag rect"))
@@ -69,7 +70,7 @@ fn expect_no_label_under_a_handle(tab: BrowserTab, pictures: [Picture]) {
 
 test "the Peaks' label moves out from under a clip, and each clip can still be picked up" {
   hung = "((teapot | peaks) / whale) | cat"
-  tab = open_saved("23", SavedWall { hung }, windows[each(0..windows.size)])
+  tab = open_saved("23", SavedWall { hung }, window: each_window())
   expect tab.texts(css("#piece-peaks .tag")) == ["3:2"]
   expect_no_label_under_a_handle(tab, block_of(hung).pictures())
   for seam in edges.seams(block_of(hung)) {
@@ -86,7 +87,7 @@ test "the Peaks' label moves out from under a clip, and each clip can still be p
 
 test "the Lighthouse's rings and its label are both on it and in the clear" {
   hung = "(whale / lemons / peaks) | lighthouse | dunes | (fox / cat)"
-  tab = open_saved("24", SavedWall { hung }, (390, 800))
+  tab = open_saved("24", SavedWall { hung }, window: phone)
   image = tab.bounding_box(css("#piece-lighthouse image"))
   label = tab.bounding_box(css("#piece-lighthouse .tag rect"))
   rings = tab.bounding_box(css("#piece-lighthouse .disc"))
@@ -105,20 +106,20 @@ test "the Lighthouse's rings and its label are both on it and in the clear" {
 
 test "no handle hides a label on a crowded wall" {
   (key, hung) = crowded[each(0..crowded.size)]
-  tab = open_saved(key, SavedWall { hung }, windows[each(0..windows.size)])
+  tab = open_saved(key, SavedWall { hung }, window: each_window())
   expect_no_label_under_a_handle(tab, block_of(hung).pictures())
 }
 
 test "only a handle that had to move aside has a cord" {
   (key, hung) = crowded[0]
-  tab = open_saved(key, SavedWall { hung }, (390, 800))
+  tab = open_saved(key, SavedWall { hung }, window: phone)
   expect tab.count(css(".clip")) == 4 and tab.texts(css(".handle .tag")) == ["3:2"]
   expect tab.count(css(".cord")) == 3
 }
 
 test "on a phone, crowded dots leave most of each picture in sight" {
   (key, hung) = crowded[0]
-  tab = open_saved(key, SavedWall { hung }, (390, 800))
+  tab = open_saved(key, SavedWall { hung }, window: phone)
   is_asked_first = each(true, false)
   if is_asked_first { tab.tap("Hint") }
   tab.tap("Tag for the Sailboat")
@@ -142,7 +143,7 @@ fn shared_area(a: BoundingBox, b: BoundingBox) -> F64 {
 test "a tap just outside a crowded dot's small face still chooses that dot" {
   set_time_limit(3m)
   rest = block_of("heron | fish | train | whale")
-  tab = open_saved("20", SavedWall { hung: write(rest) }, (390, 800))
+  tab = open_saved("20", SavedWall { hung: write(rest) }, window: phone)
   for edge in edges.all_edges(rest) {
     docked = edits.dock(rest, :single(:boat), edge.side, edge.group) else panic("it's an edge")
     expect_tap_makes(tab, describe(:beside(edge.side, edge.group)), write(docked))
@@ -162,7 +163,7 @@ fn expect_tap_makes(tab: BrowserTab, dot: Str, hung: Str) {
   box = tab.bounding_box(dot)
   tab.finger_down(css("html"), box.x + box.width / 2.0 + 4.5, box.y + box.height / 2.0)
   tab.finger_up()
-  expect (tab.stored(:local, "walls") else "").contains("\"hung\":\"{hung}\"")
+  expect saved_text(tab).contains("\"hung\":\"{hung}\"")
   tab.press("ctrl+z")
 }
 
@@ -172,19 +173,19 @@ test "a tap on either dot of a thin group on a phone's floor docks on that side"
     ("right", "(lighthouse / cat / fox) | whale"),
   )
   floor: List<Text> = ["lighthouse / cat / fox", "whale", "dunes", "peaks", "lemons"]
-  tab = open_saved("24", SavedWall { floor }, (390, 800))
+  tab = open_saved("24", SavedWall { floor }, window: phone)
   tab.tap("Whale")
   tab.tap("Dock {side} of the Lighthouse, Cat and Fox")
-  expect (tab.stored(:local, "walls") else "").contains(made)
+  expect saved_text(tab).contains(made)
 }
 
 test "a finger drags a picture below one on the floor of a phone that's on its side" {
-  tab = open_saved("24", SavedWall {}, (844, 390))
+  tab = open_saved("24", SavedWall {}, window: phone_on_its_side)
   whale = tab.bounding_box(css("#piece-whale image"))
   tab.finger_down(css("#piece-fox image"), 10.0, 10.0)
   tab.finger_move(css("html"), whale.x + whale.width / 2.0, 378.0)
   tab.finger_up()
-  expect (tab.stored(:local, "walls") else "").contains("whale / fox")
+  expect saved_text(tab).contains("whale / fox")
 }
 
 // A finger's middle can't come closer than this to the screen's edge.
@@ -203,8 +204,8 @@ fn can_drag_to(tab: BrowserTab, dot: BoundingBox, name: Str, window_height: Int)
 
 test "a finger that stays on the screen can drag a picture to every dot" {
   set_time_limit(3m)
-  window = (windows + [(568, 320)])[each(0..=windows.size)]
-  tab = open_saved("24", SavedWall { hung: "cat | dunes" }, window)
+  window = each(desktop, phone, phone_on_its_side, (568, 320))
+  tab = open_saved("24", SavedWall { hung: "cat | dunes" }, window: window)
   tab.finger_down(css("#piece-fox image"), 10.0, 10.0)
   tab.finger_move(css("#stage"), 200.0, 200.0)
   hung = edges.all_edges(block_of("cat | dunes"))

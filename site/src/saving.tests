@@ -1,5 +1,6 @@
-import test_tabs { BrowserTab, css, open_blank_tab, open_tab }
-import ./playing { gap, hang_pair, hint, is_solved, move, on_floor }
+import test_tabs { BrowserTab, css, open_tab }
+import ./support/opening { open_with_save }
+import ./support/playing { gap, hang_pair, hint, is_solved, move, on_floor, tally }
 
 with test_tabs
 
@@ -57,9 +58,7 @@ test "a returning player starts at the first wall that they haven't solved" {
 
 test "saved text that breaks the rules counts for nothing" {
   block = each("fox | fox", "fox", "fox | cat | moon", "((", "train | ".repeat(50) + "train")
-  tab = open_blank_tab()
-  tab.store(:local, "walls", "\{\"1\": \{\"hung\": \"{block}\", \"solution\": \"{block}\"}}")
-  tab.visit("/")
+  tab = open_with_save("\{\"1\": \{\"hung\": \"{block}\", \"solution\": \"{block}\"}}")
 
   // The Fox alone is no solution, but it's a fair start.
   expect tab.address() == "/?wall=1" and on_floor(tab) == if block == "fox" { 1 } else { 2 }
@@ -67,19 +66,15 @@ test "saved text that breaks the rules counts for nothing" {
 
 test "one wall's damaged save costs no other wall its solution" {
   damaged = each(`{"hints": "x"}`, `{"floor": 7}`, `{"hints": 1e99}`, "null", "[]", `"whale"`)
-  tab = open_blank_tab()
-  tab.store(:local, "walls", "\{\"1\": \{\"solution\": \"fox | cat\"}, \"2\": {damaged}}")
-  tab.visit("/")
-  expect tab.address() == "/?wall=2" and tab.texts(css(".tally")) == ["1/24"]
+  tab = open_with_save("\{\"1\": \{\"solution\": \"fox | cat\"}, \"2\": {damaged}}")
+  expect tab.address() == "/?wall=2" and tally(tab) == "1/24"
   move(tab, "Whale", "Hang in the frame")
   tab.reload()
-  expect gap(tab) == "gap 3:1" and tab.texts(css(".tally")) == ["1/24"]
+  expect gap(tab) == "gap 3:1" and tally(tab) == "1/24"
 }
 
 test "a damaged floor leaves the frame as it was, and a damaged frame leaves the floor" {
-  tab = open_blank_tab()
-  tab.store(:local, "walls", `{"3": {"hung": "fox / moon", "floor": 7}}`)
-  tab.visit("/?wall=3")
+  tab = open_with_save(`{"3": {"hung": "fox / moon", "floor": 7}}`, address: "/?wall=3")
   expect gap(tab) == "gap 1:1" and on_floor(tab) == 1
   tab.store(:local, "walls", `{"3": {"hung": "fax", "floor": ["moon / lemons"]}}`)
   expect tab.texts(css(".group-shape")) == ["1:2"] and on_floor(tab) == 3
@@ -93,14 +88,12 @@ test "damage that comes from another tab leaves this one's wall and solution alo
   expect is_solved(tab) and tab.is_enabled("Undo")
   tab.click("Start over")
   tab.reload()
-  expect tab.texts(css(".tally")) == ["1/24"]
+  expect tally(tab) == "1/24"
 }
 
 test "a save that can't be read at all is set aside, and not erased" {
   damaged = each(`{"1": {"solution": "fox | cat"}, "2": {"hu`, `["fox | cat"]`)
-  tab = open_blank_tab()
-  tab.store(:local, "walls", damaged)
-  tab.visit("/")
+  tab = open_with_save(damaged)
   hang_pair(tab, "Fox", "Cat")
   tab.reload()
   expect is_solved(tab) and tab.stored(:local, "walls.unread") == damaged
@@ -108,9 +101,7 @@ test "a save that can't be read at all is set aside, and not erased" {
 
 test "a saved count of hints that's out of range breaks nothing" {
   hints = each("-9223372036854775808", "9223372036854775807")
-  tab = open_blank_tab()
-  tab.store(:local, "walls", "\{\"5\": \{\"hints\": {hints}}}")
-  tab.visit("/?wall=5")
+  tab = open_with_save("\{\"5\": \{\"hints\": {hints}}}", address: "/?wall=5")
   tab.press_in("Dunes", "h")
   expect hint(tab) == ["You're on the way."]
 }
@@ -133,7 +124,7 @@ test "what couldn't be saved is saved with the next move that can be" {
   tab.set_storage_full(false)
   move(tab, "Fox", "Hang in the frame")
   tab.reload()
-  expect tab.texts(css(".tally")) == ["2/24"] and on_floor(tab) == 2
+  expect tally(tab) == "2/24" and on_floor(tab) == 2
 }
 
 test "an open page mends a save that has become unreadable" {
@@ -142,7 +133,7 @@ test "an open page mends a save that has become unreadable" {
   tab.store(:local, "walls", "\{", is_heard: each(true, false))
   tab.click("Start over")
   tab.reload()
-  expect tab.texts(css(".tally")) == ["1/24"]
+  expect tally(tab) == "1/24"
 }
 
 test "two tabs on one wall share its moves, and a third on another wall disturbs neither" {
@@ -164,7 +155,7 @@ test "a move isn't taken back by a save of another wall that the tab hadn't hear
   tab.store(:local, "walls", `{"1": {"solution": "fox | cat"}, ` + saved[1..], is_heard: false)
   move(tab, "Moon", "Dock below the Fox")
   expect gap(tab) == "gap 1:1" and tab.is_enabled("Undo")
-  expect tab.texts(css(".tally")) == ["1/24"]
+  expect tally(tab) == "1/24"
 }
 
 // What's in the frame and on the floor, and how many lines of a hint show.

@@ -1,11 +1,12 @@
 // What a screen reader is told about the stage.
 import random
 import test_tabs { BoundingBox, BrowserTab, css }
-import ./playing { move, open_saved, windows }
 import ./rules/museum { exhibits }
 import ./rules/pictures { Picture }
 import ./rules/samples { sample_board }
 import ./state/saved { SavedWall }
+import ./support/opening { open_saved, phone, usual_windows }
+import ./support/playing { move }
 
 with test_tabs
 
@@ -13,7 +14,7 @@ with test_tabs
 fn told(tab: BrowserTab, name: Str) -> Text { tab.attribute(name, "aria-description") else "" }
 
 test "a picture tells its shape, its place and its group, through a move, Undo and Redo" {
-  tab = open_saved("22", SavedWall { hung: "fox / balloon", floor: ["train | moon"] }, windows[0])
+  tab = open_saved("22", SavedWall { hung: "fox / balloon", floor: ["train | moon"] })
   expect told(tab, "Goldfish") == "3 by 2, alone on the floor"
   expect told(tab, "Balloon") == "2 by 3, in the frame"
   expect told(tab, "Train") == "3 by 1, on the floor with the Moon, in a group of 4 by 1"
@@ -100,7 +101,7 @@ test "on any wall, what's told is what's drawn, with a piece in hand and after e
   (puzzle, seed) = (exhibits[index].wall.puzzle, u32(index))
   var saved = SavedWall {}, rng = random.new(seed)
   saved.keep(sample_board(puzzle.pictures, seed), puzzle)
-  tab = open_saved("{index + 1}", saved, windows[rng.below(windows.size)])
+  tab = open_saved("{index + 1}", saved, window: usual_windows[rng.below(usual_windows.size)])
   expect_told_as_drawn(tab, puzzle.pictures)
 
   tab.press_in(puzzle.pictures[rng.below(puzzle.pictures.size)].title, "enter")
@@ -114,7 +115,7 @@ test "on any wall, what's told is what's drawn, with a piece in hand and after e
 }
 
 test "a clip or a tag tells the shape that it shows" {
-  tab = open_saved("20", SavedWall { hung: "(heron / boat) | fish | train | whale" }, windows[1])
+  tab = open_saved("20", SavedWall { hung: "(heron / boat) | fish | train | whale" }, window: phone)
   expect told(tab, "Tag for the Sailboat") == "3 by 2, in the frame"
   expect told(tab, "Clip for the Heron and Sailboat") == "3 by 8, in the frame"
 }

@@ -1,10 +1,11 @@
 // No picture is ever stretched or cropped. These tests measure what the browser draws, in pixels.
 import test_tabs { BoundingBox, BrowserTab, css }
-import ./playing { gap, open_saved, windows }
 import ./rules/museum { exhibits }
 import ./rules/notation
 import ./rules/pictures { Picture }
 import ./state/saved { SavedWall }
+import ./support/opening { each_window, open_saved, phone, phone_on_its_side, usual_windows }
+import ./support/playing { gap }
 
 with test_tabs
 
@@ -64,8 +65,8 @@ test "an unfinished block, its gap and the groups on the floor all have their sh
     ("(lighthouse / fox) | lemons", ["whale | dunes", "cat / peaks"], (2, 3)),
     ("whale | dunes | (fox / lemons)", ["lighthouse / (cat | peaks)"], (18, 5)),
   )
-  window = windows[each(0..windows.size)]
-  tab = open_saved("24", SavedWall { hung, floor }, window)
+  window = each_window()
+  tab = open_saved("24", SavedWall { hung, floor }, window: window)
   expect_whole(tab, ".piece", 7, window_box(window))
 
   // The pictures and the gap are in the frame, and cover all of it.
@@ -83,8 +84,8 @@ test "a gap that's too thin for its label is told in words, clear of the frame" 
     ("((((dunes | heron) / teapot) | peaks) / whale) | cat", "A hair too wide"),
     ("(cat / peaks) | (whale / (dunes | teapot))", "A hair too narrow"),
   )
-  window = windows[each(0..windows.size)]
-  tab = open_saved("23", SavedWall { hung }, window)
+  window = each_window()
+  tab = open_saved("23", SavedWall { hung }, window: window)
   label = tab.bounding_box(css(".near-miss"))
   expect gap(tab) == words and is_inside(label, tab.bounding_box(css("#stage")))
   expect not label.overlaps(tab.bounding_box(css("#stage .molding")))
@@ -92,8 +93,8 @@ test "a gap that's too thin for its label is told in words, clear of the frame" 
 
 test "a full floor and a finished wall keep their shapes as the window changes" {
   hung: Text = each("", notation.write(exhibits[23].wall.answer))
-  tab = open_saved("24", SavedWall { hung }, windows[0])
-  for window in windows + [(320, 568), (859, 1100), (860, 480), (2560, 700)] {
+  tab = open_saved("24", SavedWall { hung })
+  for window in usual_windows + [(320, 568), (859, 1100), (860, 480), (2560, 700)] {
     tab.resize(window.0, window.1)
     expect_whole(tab, ".piece", 7, window_box(window))
     if hung != "" {
@@ -103,9 +104,9 @@ test "a full floor and a finished wall keep their shapes as the window changes" 
 }
 
 test "a group keeps its shape while it's dragged, and so does the preview of its move" {
-  window = windows[each(0..windows.size)]
+  window = each_window()
   floor: List<Text> = ["fish / (train | heron)"]
-  tab = open_saved("20", SavedWall { hung: "boat | whale", floor }, window)
+  tab = open_saved("20", SavedWall { hung: "boat | whale", floor }, window: window)
   tab.hover("Goldfish")
   tab.pointer_down()
   tab.point_at(css("#stage"), 300.0, 150.0)
@@ -117,7 +118,7 @@ test "a group keeps its shape while it's dragged, and so does the preview of its
 
 test "each tag shows its own picture, at its shape" {
   hung = "dunes | (lighthouse / (whale | (cat / (peaks | (fox / lemons)))))"
-  tab = open_saved("24", SavedWall { hung }, windows[each(1..windows.size)])
+  tab = open_saved("24", SavedWall { hung }, window: each(phone, phone_on_its_side))
   for picture in [Picture.fox, :lemons, :peaks, :cat] {
     tag = `[aria-label="Tag for the ` + picture.title + `"]`
     expect tab.attribute(css("{tag} image"), "href") == "./pictures/{picture.name}.svg"
@@ -127,7 +128,7 @@ test "each tag shows its own picture, at its shape" {
 
 test "the small pictures on the placard and in the dialogs have their shapes" {
   solution = notation.write(exhibits[19].wall.answer)
-  tab = open_saved("20", SavedWall { solution }, windows[each(0..windows.size)])
+  tab = open_saved("20", SavedWall { solution }, window: each_window())
   expect_whole(tab, ".goal", 2, tab.bounding_box(css(".goal:has(img)")))
   tab.click("All walls")
   expect_whole(tab, ".entry", 5, tab.bounding_box(css(".entry[aria-current] .backing")))

@@ -1,25 +1,18 @@
 // "Start over" is never where a finger has just been.
-import test_tabs { BrowserTab, css, open_blank_tab, wait }
-import ./playing { on_floor, open_saved }
+import test_tabs { css, wait }
 import ./state/saved { SavedWall }
+import ./support/opening { open_saved, phone }
+import ./support/playing { on_floor }
 
 with test_tabs
 
-fn open_on_touch_screen(window: (Int, Int)) -> BrowserTab {
-  tab = open_blank_tab()
-  tab.add_touch_screen()
-  tab.resize(window.0, window.1)
-  tab.set_reduced_motion(true)
-  tab.store(:local, "walls", `{"8": {"hung": "heron | whale", "floor": ["cat | teapot"]}}`)
-  tab.visit("/?wall=8")
-  tab
-}
+const half_done = SavedWall { hung: "heron | whale", floor: ["cat | teapot"] }
 
 test "a second tap where a piece was put down or taken apart leaves the frame hung" {
   set_time_limit(2m)
   (piece, button) = each(("cat", "Take apart"), ("whale", "Put down"))
   across = each(0.02, 0.5, 0.98)
-  tab = open_on_touch_screen(each((390, 800), (800, 390)))
+  tab = open_saved("8", half_done, window: each(phone, (800, 390)), has_touch_screen: true)
   tab.tap(css("#piece-{piece} image"))
   box = tab.bounding_box(button)
   page = tab.bounding_box(css("html"))
@@ -46,8 +39,7 @@ const finger_slop = 16.0
 // above or below. The sizes are on either side of each one at which the layout changes.
 test "in any window, Start over is a finger's width to one side of the buttons that it follows" {
   set_time_limit(3m)
-  saved = SavedWall { hung: "heron | whale", floor: ["cat | teapot"] }
-  tab = open_saved("8", saved, (390, 800))
+  tab = open_saved("8", half_done, window: phone)
   width = each(320, 360, 390, 499, 500, 640, 859, 860, 1280)
   for height in [256, 479, 480, 900] {
     tab.resize(width, height)

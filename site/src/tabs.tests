@@ -2,9 +2,9 @@
 // and what's saved are compared with a plain model of the rules in README.md.
 import random
 import test_tabs { BrowserTab, css, open_blank_tab }
-import ./playing { shows_notice }
 import ./rules/pictures { Picture }
 import ./state/saved { SavedWall, read_walls }
+import ./support/playing { shows_notice, tally }
 
 with test_tabs
 
@@ -71,7 +71,7 @@ fn save(edit players: List<Player>, who: Int, edit saved: Record) {
 
 fn expect_shown(player: Player, saved: Record) {
   solved = Pair.all.count(wall => saved.solved.has(wall) or player.unsaved.solved.has(wall))
-  expect player.tab.texts(css(".tally")) == ["{solved}/24"]
+  expect tally(player.tab) == "{solved}/24"
   for picture in [player.wall.one, player.wall.other] {
     is_hung = player.tab.count(css("#piece-{picture.name}.on-floor")) == 0
     expect is_hung == player.frame(saved).has(picture)

@@ -1,7 +1,8 @@
 import test_tabs { css, open_blank_tab, open_tab, role }
-import ./playing { gap, hang_pair, is_solved, move, on_floor }
 import ./rules/museum { exhibits }
 import ./rules/notation
+import ./support/opening { open_with_save }
+import ./support/playing { hang_pair, is_solved, on_floor, tally }
 
 with test_tabs
 
@@ -18,9 +19,9 @@ test "Next goes on to a fresh wall, and Back finds the last one as it was left" 
 
 test "the catalog counts a solved wall, and shows it as the player hung it" {
   tab = open_tab("/")
-  expect tab.texts(css(".tally")) == ["0/24"]
+  expect tally(tab) == "0/24"
   hang_pair(tab, "Cat", "Fox")
-  expect tab.texts(css(".tally")) == ["1/24"]
+  expect tally(tab) == "1/24"
   tab.click("All walls")
   expect tab.count(css("a.entry")) == 25 and tab.count(css("a.entry image")) == 2
   expect tab.attribute(css("a.entry image:first-of-type"), "href") == "./pictures/cat.svg"
@@ -71,9 +72,7 @@ test "after the last wall comes one that was skipped, or else a surprise" {
     if index + 1 != skipped { walls.push(entry) }
   }
 
-  tab = open_blank_tab()
-  tab.store(:local, "walls", "\{{walls.join(",")}}")
-  tab.visit("/?wall=24")
+  tab = open_with_save("\{{walls.join(",")}}", address: "/?wall=24")
   tab.click("Next wall")
   expect tab.address().starts_with(next)
   tab.click("All walls")

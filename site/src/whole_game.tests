@@ -1,5 +1,4 @@
-import test_tabs { BrowserTab, css, open_blank_tab, open_tab, wait }
-import ./playing { is_solved, move, open_saved, windows }
+import test_tabs { BrowserTab, css, open_tab, wait }
 import ./rules/block { Block }
 import ./rules/edges
 import ./rules/edits
@@ -7,6 +6,8 @@ import ./rules/museum { exhibits }
 import ./rules/notation { block_of, write }
 import ./rules/pictures { Picture }
 import ./state/saved { SavedWall }
+import ./support/opening { open_saved }
+import ./support/playing { is_solved, move, tally }
 import ./views/wording { describe, names }
 
 with test_tabs
@@ -41,7 +42,7 @@ test "every wall can be played to its end" {
   for index, exhibit in exhibits {
     expect tab.texts(css("h2")) == [exhibit.title]
     play(tab, exhibit.wall.answer)
-    expect is_solved(tab) and tab.texts(css(".tally")) == ["{index + 1}/24"]
+    expect is_solved(tab) and tally(tab) == "{index + 1}/24"
     tab.click("Next wall")
   }
 }
@@ -49,7 +50,7 @@ test "every wall can be played to its end" {
 test "a picture or a group that's put back where it was leaves nothing to undo" {
   set_time_limit(2m)
   hung: Text = each("fox | moon | fish | train", "(fox / moon / fish) | train | balloon")
-  tab = open_saved("22", SavedWall { hung }, windows[0])
+  tab = open_saved("22", SavedWall { hung })
   block = block_of(hung)
   for picture in block.pictures() {
     move(tab, picture.title, dot_for([picture], block))

@@ -1,4 +1,4 @@
-import ../png { Chunk }
+import ../support/png { Chunk }
 
 fn file_of(chunks: [Chunk]) -> List<u8> {
   var file: List<u8> = [0x89, 'P', 'N', 'G', 13, 10, 26, 10]

@@ -1,20 +1,5 @@
 // Steps and questions that the page tests share.
-import json
-import test_tabs { BrowserTab, css, open_blank_tab }
-import ./state/saved { SavedWall }
-
-// A desktop, and a phone either way up.
-pub const windows: List<(Int, Int)> = [(1280, 800), (390, 800), (844, 390)]
-
-// Opens a wall as it was left. Nothing glides, so whatever is measured has settled.
-pub fn open_saved(key: Str, saved: SavedWall, window: (Int, Int)) -> BrowserTab {
-  tab = open_blank_tab()
-  tab.resize(window.0, window.1)
-  tab.set_reduced_motion(true)
-  tab.store(:local, "walls", json.object().put(key, saved).finish())
-  tab.visit("/?wall={key}")
-  tab
-}
+import test_tabs { BrowserTab, css }
 
 // Clicks a picture or a clip, and then a dot.
 pub fn move(tab: BrowserTab, piece: Str, dot: Str) {
@@ -32,6 +17,9 @@ pub fn gap(tab: BrowserTab) -> Text { tab.texts(css(".gap")).join("") }
 
 pub fn on_floor(tab: BrowserTab) -> Int { tab.count(css(".piece.on-floor")) }
 
+// How many of the numbered walls are solved, as in "1/24".
+pub fn tally(tab: BrowserTab) -> Text { tab.texts(css(".tally")).join("") }
+
 pub fn is_solved(tab: BrowserTab) -> Bool { tab.is_visible("Not a gap in sight.") }
 
 pub fn shows_notice(tab: BrowserTab) -> Bool {
@@ -48,3 +36,6 @@ pub fn ask_for_step(tab: BrowserTab) {
   tab.click("Hint")
   tab.click("Hint")
 }
+
+// The text that's saved, or "" if there's none.
+pub fn saved_text(tab: BrowserTab) -> Text { tab.stored(:local, "walls") else "" }
