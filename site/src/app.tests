@@ -1,4 +1,5 @@
 import test_tabs { css, open_tab, role }
+import ./support/boxes { right }
 import ./support/playing { gap, hang_pair, is_solved, met, move, on_floor }
 
 with test_tabs
@@ -100,7 +101,7 @@ test "in a window of any shape, the frame has room and nothing is cut off at the
       frame = tab.bounding_box(css("#stage .backing"))
       placard = tab.bounding_box(css("aside"))
       expect 3.0 * frame.width > F64(min(width, height)) and not frame.overlaps(placard)
-      expect frame.x >= 0.0 and placard.x + placard.width <= F64(width)
+      expect frame.x >= 0.0 and right(placard) <= F64(width)
 
       // A finger can't scroll by the stage, so some of the placard has to show.
       expect placard.y + 20.0 < F64(height)

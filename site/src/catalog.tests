@@ -4,6 +4,7 @@ import json
 import test_tabs { BrowserTab, css, open_blank_tab, open_tab, role, wait }
 import ./rules/wall_id { WallId }
 import ./state/saved { SavedWall }
+import ./support/boxes { bottom, right }
 import ./support/opening { open_with_save, phone }
 import ./support/playing { is_solved, move, on_floor, tally }
 
@@ -142,7 +143,7 @@ fn save_with_begun(keys: [Text]) -> Text {
 
 fn expect_to_fit(tab: BrowserTab) {
   catalog = tab.bounding_box(role(:dialog))
-  expect catalog.x >= 0.0 and catalog.x + catalog.width <= F64(phone.0)
+  expect catalog.x >= 0.0 and right(catalog) <= F64(phone.0)
   for part in ["html", "dialog", ".unfinished .entry:last-child"] {
     expect not tab.overflows_horizontally(css(part))
   }
@@ -157,7 +158,7 @@ test "all of 200 walls are listed on a phone, and the last can be scrolled to" {
   expect_to_fit(tab)
   tab.scroll_by(role(:dialog), 0.0, 100_000.0)
   last = tab.bounding_box("A large surprise, No. 99301")
-  expect last.y >= 0.0 and last.y + last.height <= F64(phone.1)
+  expect last.y >= 0.0 and bottom(last) <= F64(phone.1)
   tab.tap("A large surprise, No. 99301")
   expect tab.address() == "/?wall=large-99301" and on_floor(tab) == 5
 }

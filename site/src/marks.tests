@@ -1,12 +1,12 @@
 // How a hint's step is marked on the stage.
 import test_tabs { BoundingBox, BrowserTab, css }
 import ./state/saved { SavedWall }
+import ./support/boards { spiral }
+import ./support/boxes { bottom, middle, picture_box, right }
 import ./support/opening { each_window, open_saved, phone }
 import ./support/playing { ask_for_step, hint, is_solved }
 
 with test_tabs
-
-fn middle(box: BoundingBox) -> (F64, F64) { (box.x + box.width / 2.0, box.y + box.height / 2.0) }
 
 // A mark's stroke makes it a little larger than what it's round.
 fn is_round(mark: BoundingBox, box: BoundingBox) -> Bool {
@@ -14,14 +14,10 @@ fn is_round(mark: BoundingBox, box: BoundingBox) -> Bool {
   (a.0 - b.0).hypot(a.1 - b.1) < 0.5 and -0.5 < mark.width - box.width < 16.0
 }
 
-fn picture(tab: BrowserTab, name: Str) -> BoundingBox {
-  tab.bounding_box(css("#piece-{name} image"))
-}
-
 fn expect_marked(tab: BrowserTab, names: [Str]) {
   marks = tab.bounding_boxes(css(".marked-picture"))
   expect marks.size == names.size
-  expect names.all(name => marks.any(mark => is_round(mark, picture(tab, name))))
+  expect names.all(name => marks.any(mark => is_round(mark, picture_box(tab, name))))
 }
 
 const nearly_done = SavedWall { hung: "(cat / peaks) | (whale / (dunes | teapot))" }
@@ -32,9 +28,9 @@ test "a docking marks its picture, its target and the side, once the step is ask
   expect tab.count(css(".marks")) == 0
   tab.click("Hint")
   expect_marked(tab, ["heron"])
-  (peaks, side) = (picture(tab, "peaks"), middle(tab.bounding_box(css(".marked-side"))))
+  (peaks, side) = (picture_box(tab, "peaks"), middle(tab.bounding_box(css(".marked-side"))))
   expect is_round(tab.bounding_box(css(".marked-place")), peaks)
-  expect (side.0 - peaks.x - peaks.width).hypot(side.1 - middle(peaks).1) < 0.5
+  expect (side.0 - right(peaks)).hypot(side.1 - middle(peaks).1) < 0.5
   tab.click("Do it")
   expect tab.count(css(".marks")) == 0
 }
@@ -52,7 +48,7 @@ test "a swap marks both pictures, hanging marks the frame, and putting down mark
   ask_for_step(tab)
   expect hint(tab)[1] == "Put down the Dunes."
   expect_marked(tab, ["dunes"])
-  expect tab.bounding_box(css(".marked-place")).y > frame.y + frame.height
+  expect tab.bounding_box(css(".marked-place")).y > bottom(frame)
 }
 
 test "the step's dot stands out, and is drawn last, only while its piece is in hand" {
@@ -101,8 +97,7 @@ test "a dot keeps the focus when the hint moves it to the top" {
 }
 
 test "a picture that's too small to see marked has its tag marked too" {
-  hung = "dunes | (lighthouse / (whale | (cat / (peaks | (fox / lemons)))))"
-  tab = open_saved("24", SavedWall { hung }, window: phone)
+  tab = open_saved("24", spiral, window: phone)
   ask_for_step(tab)
   expect hint(tab)[1] == "Put down the Cat."
   expect tab.name_of(css(".handle:has(.marked-tag)")) == "Tag for the Cat"

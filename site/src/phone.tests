@@ -1,26 +1,17 @@
 // What's in sight on a phone, and in other small windows.
-import test_tabs { BoundingBox, BrowserTab, css, role }
+import test_tabs { BrowserTab, css, role }
 import ./rules/museum { exhibits }
 import ./rules/notation { write }
-import ./rules/postcard { Cell }
 import ./rules/samples { sample_board }
 import ./state/painter { Painter }
 import ./state/saved { SavedWall }
+import ./support/boards { spiral }
+import ./support/boxes { is_inside, window_box }
+import ./support/fake_painter { FakePainter }
 import ./support/opening { desktop, each_window, open_saved, phone, phone_on_its_side }
 import ./support/playing { ask_for_step, hint, is_solved }
 
 with test_tabs
-
-const spiral = SavedWall {
-  hung: "dunes | (lighthouse / (whale | (cat / (peaks | (fox / lemons)))))",
-}
-
-fn is_in(window: (Int, Int), box: BoundingBox) -> Bool {
-  0.0 <= box.x
-    and 0.0 <= box.y
-    and box.x + box.width <= F64(window.0)
-    and box.y + box.height <= F64(window.1)
-}
 
 // The footer has the hint and the buttons, and is the one thing that's drawn over the placard.
 fn expect_all_in_sight(tab: BrowserTab) {
@@ -29,7 +20,7 @@ fn expect_all_in_sight(tab: BrowserTab) {
   )
   expect tab.bounding_box(css("header")).y == 0.0
   for at, box in boxes {
-    expect is_in(phone, box) and boxes[..at].all(other => not other.overlaps(box))
+    expect is_inside(box, window_box(phone)) and boxes[..at].all(other => not other.overlaps(box))
   }
 }
 
@@ -95,29 +86,22 @@ test "in a low window, a hint is brought into sight" {
   tab = open_saved("24", spiral, window: window)
   for _ in 0..2 {
     tab.press("h")
-    expect is_in((window.0, window.1 + 1), tab.bounding_box(css("#hint")))
+    expect is_inside(tab.bounding_box(css("#hint")), window_box((window.0, window.1 + 1)))
   }
-}
-
-type Broken {}
-
-Broken is Painter {
-  fn paint(self, _cells: List<Cell>) -> Painter.paint { :spoiled }
 }
 
 fn expect_clear_of_the_footer(tab: BrowserTab, window: (Int, Int), target: Str) {
   box = tab.bounding_box(target)
-  expect is_in(window, box) and not box.overlaps(tab.bounding_box(css("footer")))
+  expect is_inside(box, window_box(window)) and not box.overlaps(tab.bounding_box(css("footer")))
 }
 
-test "a finished wall's buttons and a postcard's failure are in sight" with Painter = Broken {} {
+test "a finished wall's buttons and a postcard's failure are in sight"
+    with Painter = FakePainter {} {
   set_time_limit(2m)
+  Painter.is_broken = true
   (number, window) = (each(8, 22, 24), each(phone, desktop))
-  tab = open_saved(
-    "{number}",
-    SavedWall { hung: write(exhibits[number - 1].wall.answer) },
-    window: window,
-  )
+  hung = write(exhibits[number - 1].wall.answer)
+  tab = open_saved("{number}", SavedWall { hung }, window: window)
   for target in ["Next wall", "Save a postcard"] { expect_clear_of_the_footer(tab, window, target) }
   if window == phone { expect_all_in_sight(tab) }
 
@@ -129,7 +113,8 @@ test "a finished wall's buttons and a postcard's failure are in sight" with Pain
   if window == phone { expect_all_in_sight(tab) }
 }
 
-test "in a low window, a postcard's failure is brought into sight" with Painter = Broken {} {
+test "in a low window, a postcard's failure is brought into sight" with Painter = FakePainter {} {
+  Painter.is_broken = true
   window = each((320, 640), (1280, 480), phone_on_its_side)
   tab = open_saved("24", SavedWall { hung: write(exhibits[23].wall.answer) }, window: window)
   tab.click("Save a postcard")

@@ -1,10 +1,9 @@
 // When a postcard is offered, what it's called, and what happens if it can't be made.
-import sim
 import tasks
 import test_tabs { BrowserTab, css, open_tab, wait }
-import ./rules/postcard { Cell }
 import ./state/painter { Painter }
 import ./state/saved { SavedWall }
+import ./support/fake_painter { FakePainter }
 import ./support/opening { open_saved }
 import ./support/playing { hang_pair, is_solved, move, on_floor, tally }
 
@@ -12,17 +11,6 @@ with test_tabs
 
 const button = "Save a postcard"
 const failure = "The postcard couldn't be made."
-
-// In place of a PNG it gives the pictures' names in order, and only after a while.
-type SlowPainter { is_broken: Bool = false }
-
-SlowPainter is Painter {
-  fn paint(self, cells: List<Cell>) -> Painter.paint {
-    Sim.delay(2000)
-    if @is_broken { return :spoiled }
-    :png(cells.map(cell => cell.picture.name).join(" ").into_bytes())
-  }
-}
 
 fn names(tab: BrowserTab) -> List<Text> { tab.downloads().map(file => file.name) }
 
@@ -108,7 +96,7 @@ test "a key that's held down on the button downloads one file" {
   expect names(tab) == ["wall-3.png"]
 }
 
-test "a postcard is of the wall at the press, whatever comes next" with Painter = SlowPainter {} {
+test "a postcard is of the wall at the press, whatever comes next" with Painter = FakePainter {} {
   set_time_limit(2m)
   tab = solve_wall_3()
   other = open_tab("/?wall=3")
@@ -127,7 +115,7 @@ test "a postcard is of the wall at the press, whatever comes next" with Painter 
   expect received(tab) == ["wall-3.png: fox moon lemons"]
 }
 
-test "a press counts while another postcard is being made" with Painter = SlowPainter {} {
+test "a press counts while another postcard is being made" with Painter = FakePainter {} {
   tab = solve_wall_3()
   press_and_meanwhile(tab, () => {
     move(tab, "Fox", "Swap with the Moon")
@@ -138,7 +126,7 @@ test "a press counts while another postcard is being made" with Painter = SlowPa
   expect received(tab) == ["wall-3.png: fox moon lemons", "wall-3.png: moon fox lemons"]
 }
 
-test "a failure is told each time, and can be tried again" with Painter = SlowPainter {} {
+test "a failure is told each time, and can be tried again" with Painter = FakePainter {} {
   Painter.is_broken = true
   tab = solve_wall_3()
   saved = tab.stored(:local, "walls")
@@ -153,7 +141,7 @@ test "a failure is told each time, and can be tried again" with Painter = SlowPa
   expect received(tab) == ["wall-3.png: fox moon lemons"] and not tab.is_visible(failure)
 }
 
-test "a picture that never comes is a failure too" with Painter = SlowPainter {} {
+test "a picture that never comes is a failure too" with Painter = FakePainter {} {
   tab = solve_wall_3()
   Painter.paint.answer_next(:timed_out)
   tab.click(button)
@@ -161,7 +149,7 @@ test "a picture that never comes is a failure too" with Painter = SlowPainter {}
   expect tab.is_visible(failure) and names(tab).is_empty()
 }
 
-test "a failure is told after moving on, and goes with the board" with Painter = SlowPainter {} {
+test "a failure is told after moving on, and goes with the board" with Painter = FakePainter {} {
   Painter.is_broken = true
   tab = solve_wall_3()
   press_and_meanwhile(tab, () => tab.click("Next wall"))

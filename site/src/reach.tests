@@ -6,22 +6,18 @@ import ./rules/edits
 import ./rules/notation { block_of, write }
 import ./rules/pictures { Picture }
 import ./state/saved { SavedWall }
+import ./support/boards { each_crowded_wall, long_row }
+import ./support/boxes { area, is_inside, middle, picture_box, shared_area }
 import ./support/opening { desktop, each_window, open_saved, phone, phone_on_its_side }
 import ./support/playing { hint, saved_text }
 import ./views/wording { describe, names }
 
 with test_tabs
 
-const crowded: List<(Text, Text)> = [
-  ("20", "(heron / boat) | fish | train | whale"),
-  ("24", "dunes | (lighthouse / (whale | (cat / (peaks | (fox / lemons)))))"),
-]
-
 fn held(tab: BrowserTab) -> Int { tab.count(css(`.piece[aria-pressed="true"]`)) }
 
 test "a tap on the Sailboat's middle picks it up, though there's a seam on two sides of it" {
-  (key, hung) = crowded[0]
-  tab = open_saved(key, SavedWall { hung }, window: phone)
+  tab = open_saved("20", long_row, window: phone)
   tab.tap(css("#piece-boat image"))
   expect tab.attribute("Sailboat", "aria-pressed") == "true" and held(tab) == 1
 }
@@ -29,16 +25,16 @@ test "a tap on the Sailboat's middle picks it up, though there's a seam on two s
 // A picture can be just two pixels wide, and the browser then gives a touch on it to a neighbor.
 test "a tap picks up any picture, by its middle or its tag, and any clip's group" {
   set_time_limit(2m)
-  (key, hung) = crowded[each(0..crowded.size)]
-  tab = open_saved(key, SavedWall { hung }, window: each_window())
-  for picture in block_of(hung).pictures() {
+  (key, saved) = each_crowded_wall()
+  tab = open_saved(key, saved, window: each_window())
+  for picture in block_of(saved.hung).pictures() {
     tag = css(`[aria-label="Tag for the ` + picture.title + `"]`)
     tab.tap(if tab.count(tag) == 1 { tag } else { css("#piece-{picture.name} image") })
     expect tab.attribute(picture.title, "aria-pressed") == "true" and held(tab) == 1
     tab.press("escape")
   }
 
-  for seam in edges.seams(block_of(hung)) {
+  for seam in edges.seams(block_of(saved.hung)) {
     group = seam.pictures()
     tab.tap("Clip for {names(group)}")
     expect group.all(picture => tab.attribute(picture.title, "aria-pressed") == "true")
@@ -48,14 +44,12 @@ test "a tap picks up any picture, by its middle or its tag, and any clip's group
 }
 
 test "a picture's label stays on it, and hides under half of it" {
-  (key, hung) = crowded[each(0..crowded.size)]
-  tab = open_saved(key, SavedWall { hung }, window: each_window())
-  for picture in block_of(hung).pictures() {
-    image = tab.bounding_box(css("#piece-{picture.name} image"))
+  (key, saved) = each_crowded_wall()
+  tab = open_saved(key, saved, window: each_window())
+  for picture in block_of(saved.hung).pictures() {
+    image = picture_box(tab, picture.name)
     label = tab.bounding_box(css("#piece-{picture.name} .tag rect"))
-    expect image.x <= label.x and label.x + label.width <= image.x + image.width
-    expect image.y <= label.y and label.y + label.height <= image.y + image.height
-    expect 2.0 * label.width * label.height < image.width * image.height
+    expect is_inside(label, image) and 2.0 * area(label) < area(image)
   }
 }
 
@@ -88,12 +82,12 @@ test "the Peaks' label moves out from under a clip, and each clip can still be p
 test "the Lighthouse's rings and its label are both on it and in the clear" {
   hung = "(whale / lemons / peaks) | lighthouse | dunes | (fox / cat)"
   tab = open_saved("24", SavedWall { hung }, window: phone)
-  image = tab.bounding_box(css("#piece-lighthouse image"))
+  image = picture_box(tab, "lighthouse")
   label = tab.bounding_box(css("#piece-lighthouse .tag rect"))
   rings = tab.bounding_box(css("#piece-lighthouse .disc"))
   expect not rings.overlaps(label)
   for box in [label, rings] {
-    expect shared_area(box, image) > 0.999 * box.width * box.height
+    expect shared_area(box, image) > 0.999 * area(box)
     expect tab.bounding_boxes(css(".clip rect, .handle .card")).all(it => not it.overlaps(box))
   }
 
@@ -105,21 +99,19 @@ test "the Lighthouse's rings and its label are both on it and in the clear" {
 }
 
 test "no handle hides a label on a crowded wall" {
-  (key, hung) = crowded[each(0..crowded.size)]
-  tab = open_saved(key, SavedWall { hung }, window: each_window())
-  expect_no_label_under_a_handle(tab, block_of(hung).pictures())
+  (key, saved) = each_crowded_wall()
+  tab = open_saved(key, saved, window: each_window())
+  expect_no_label_under_a_handle(tab, block_of(saved.hung).pictures())
 }
 
 test "only a handle that had to move aside has a cord" {
-  (key, hung) = crowded[0]
-  tab = open_saved(key, SavedWall { hung }, window: phone)
+  tab = open_saved("20", long_row, window: phone)
   expect tab.count(css(".clip")) == 4 and tab.texts(css(".handle .tag")) == ["3:2"]
   expect tab.count(css(".cord")) == 3
 }
 
 test "on a phone, crowded dots leave most of each picture in sight" {
-  (key, hung) = crowded[0]
-  tab = open_saved(key, SavedWall { hung }, window: phone)
+  tab = open_saved("20", long_row, window: phone)
   is_asked_first = each(true, false)
   if is_asked_first { tab.tap("Hint") }
   tab.tap("Tag for the Sailboat")
@@ -128,16 +120,10 @@ test "on a phone, crowded dots leave most of each picture in sight" {
   faces = tab.bounding_boxes(css(".face"))
   expect faces.all(face => face.width < 12.0)
   for name in ["heron", "fish", "train", "whale"] {
-    image = tab.bounding_box(css("#piece-{name} image"))
+    image = picture_box(tab, name)
     hidden = faces.map(face => shared_area(face, image)).sum()
-    expect 3.0 * hidden < image.width * image.height
+    expect 3.0 * hidden < area(image)
   }
-}
-
-fn shared_area(a: BoundingBox, b: BoundingBox) -> F64 {
-  across = min(a.x + a.width, b.x + b.width) - max(a.x, b.x)
-  down = min(a.y + a.height, b.y + b.height) - max(a.y, b.y)
-  max(across, 0.0) * max(down, 0.0)
 }
 
 test "a tap just outside a crowded dot's small face still chooses that dot" {
@@ -160,8 +146,8 @@ test "a tap just outside a crowded dot's small face still chooses that dot" {
 
 fn expect_tap_makes(tab: BrowserTab, dot: Str, hung: Str) {
   tab.tap("Sailboat")
-  box = tab.bounding_box(dot)
-  tab.finger_down(css("html"), box.x + box.width / 2.0 + 4.5, box.y + box.height / 2.0)
+  (x, y) = middle(tab.bounding_box(dot))
+  tab.finger_down(css("html"), x + 4.5, y)
   tab.finger_up()
   expect saved_text(tab).contains("\"hung\":\"{hung}\"")
   tab.press("ctrl+z")
@@ -181,9 +167,9 @@ test "a tap on either dot of a thin group on a phone's floor docks on that side"
 
 test "a finger drags a picture below one on the floor of a phone that's on its side" {
   tab = open_saved("24", SavedWall {}, window: phone_on_its_side)
-  whale = tab.bounding_box(css("#piece-whale image"))
+  whale = picture_box(tab, "whale")
   tab.finger_down(css("#piece-fox image"), 10.0, 10.0)
-  tab.finger_move(css("html"), whale.x + whale.width / 2.0, 378.0)
+  tab.finger_move(css("html"), middle(whale).0, 378.0)
   tab.finger_up()
   expect saved_text(tab).contains("whale / fox")
 }
@@ -193,7 +179,7 @@ const screen_margin = 8.0
 
 // Slides the finger up toward the dot, until that's the one that's aimed at.
 fn can_drag_to(tab: BrowserTab, dot: BoundingBox, name: Str, window_height: Int) -> Bool {
-  (x, y) = (dot.x + dot.width / 2.0, dot.y + dot.height / 2.0)
+  (x, y) = middle(dot)
   for below in [36.0, 30.0, 24.0, 18.0, 12.0, 6.0, 0.0] {
     tab.finger_move(css("html"), x, min(y + below, F64(window_height) - screen_margin))
     if tab.count(css(".aimed")) == 1 and tab.name_of(css(".aimed")) == name { return true }

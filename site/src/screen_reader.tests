@@ -5,6 +5,8 @@ import ./rules/museum { exhibits }
 import ./rules/pictures { Picture }
 import ./rules/samples { sample_board }
 import ./state/saved { SavedWall }
+import ./support/boards { long_row }
+import ./support/boxes { area, bottom, grown }
 import ./support/opening { open_saved, phone, usual_windows }
 import ./support/playing { move }
 
@@ -28,15 +30,6 @@ test "a picture tells its shape, its place and its group, through a move, Undo a
 
 fn in_words(label: Str) -> Text { label.replace(":", " by ") }
 
-fn grown(box: BoundingBox, by: F64) -> BoundingBox {
-  BoundingBox {
-    x: box.x - by,
-    y: box.y - by,
-    width: box.width + 2.0 * by,
-    height: box.height + 2.0 * by,
-  }
-}
-
 data Drawn { picture: Picture, box: BoundingBox }
 
 // The pictures that are joined to this one, with no gap on the way. The first is itself.
@@ -56,8 +49,8 @@ fn joined_to(first: Drawn, all: [Drawn]) -> List<Drawn> {
 // The group's width for a height of one.
 fn proportion(group: [Drawn]) -> F64 {
   top = group.map(it => it.box.y).min() else panic("a group has a picture")
-  bottom = group.map(it => it.box.y + it.box.height).max() else panic("a group has a picture")
-  group.map(it => it.box.width * it.box.height).sum() / ((bottom - top) * (bottom - top))
+  foot = group.map(it => bottom(it.box)).max() else panic("a group has a picture")
+  group.map(it => area(it.box)).sum() / ((foot - top) * (foot - top))
 }
 
 fn is_label_for(label: Str, group: [Drawn]) -> Bool {
@@ -115,7 +108,7 @@ test "on any wall, what's told is what's drawn, with a piece in hand and after e
 }
 
 test "a clip or a tag tells the shape that it shows" {
-  tab = open_saved("20", SavedWall { hung: "(heron / boat) | fish | train | whale" }, window: phone)
+  tab = open_saved("20", long_row, window: phone)
   expect told(tab, "Tag for the Sailboat") == "3 by 2, in the frame"
   expect told(tab, "Clip for the Heron and Sailboat") == "3 by 8, in the frame"
 }

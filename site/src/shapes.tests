@@ -4,6 +4,8 @@ import ./rules/museum { exhibits }
 import ./rules/notation
 import ./rules/pictures { Picture }
 import ./state/saved { SavedWall }
+import ./support/boards { spiral }
+import ./support/boxes { area, grown, is_inside, window_box }
 import ./support/opening { each_window, open_saved, phone, phone_on_its_side, usual_windows }
 import ./support/playing { gap }
 
@@ -16,15 +18,12 @@ fn has_shape(box: BoundingBox, width: Int, height: Int) -> Bool {
   box.height > 1.0 and (box.width - F64(width) * unit).abs() < tolerance
 }
 
-fn is_inside(box: BoundingBox, outer: BoundingBox) -> Bool {
-  outer.x - tolerance < box.x
-    and outer.y - tolerance < box.y
-    and box.x + box.width < outer.x + outer.width + tolerance
-    and box.y + box.height < outer.y + outer.height + tolerance
+fn is_within(box: BoundingBox, outer: BoundingBox) -> Bool {
+  is_inside(box, grown(outer, tolerance))
 }
 
-fn shrunk(box: BoundingBox) -> BoundingBox {
-  BoundingBox { ..box, width: box.width - tolerance, height: box.height - tolerance }
+fn is_apart(a: BoundingBox, b: BoundingBox) -> Bool {
+  not grown(a, -tolerance / 2.0).overlaps(grown(b, -tolerance / 2.0))
 }
 
 // Checks the shape of every picture that's drawn in `place`, and gives their boxes.
@@ -48,16 +47,10 @@ fn expect_whole(tab: BrowserTab, place: Str, count: Int, outer: BoundingBox) {
   boxes = measure(tab, place)
   expect boxes.size == count
   for index, box in boxes {
-    expect is_inside(box, outer)
-    expect boxes[..index].all(other => not shrunk(other).overlaps(shrunk(box)))
+    expect is_within(box, outer)
+    expect boxes[..index].all(other => is_apart(box, other))
   }
 }
-
-fn window_box(window: (Int, Int)) -> BoundingBox {
-  BoundingBox { x: 0.0, y: 0.0, width: F64(window.0), height: F64(window.1) }
-}
-
-fn area(box: BoundingBox) -> F64 { box.width * box.height }
 
 test "an unfinished block, its gap and the groups on the floor all have their shapes" {
   // The frame is 2:1. These blocks are 1:3 + 1:1 = 4:3, and 2:1 + 2:1 + 1:2 = 9:2.
@@ -74,8 +67,8 @@ test "an unfinished block, its gap and the groups on the floor all have their sh
   bare = tab.bounding_box(css(".gap > rect"))
   boxes = measure(tab, ".piece:not(.on-floor)")
   expect has_shape(frame, 2, 1) and has_shape(bare, gap_shape.0, gap_shape.1)
-  expect gap(tab) == "gap {gap_shape.0}:{gap_shape.1}" and is_inside(bare, frame)
-  expect boxes.all(box => is_inside(box, frame) and not shrunk(box).overlaps(shrunk(bare)))
+  expect gap(tab) == "gap {gap_shape.0}:{gap_shape.1}" and is_within(bare, frame)
+  expect boxes.all(box => is_within(box, frame) and is_apart(box, bare))
   expect ((boxes.map(area).sum() + area(bare)) / area(frame) - 1.0).abs() < 0.001
 }
 
@@ -87,7 +80,7 @@ test "a gap that's too thin for its label is told in words, clear of the frame" 
   window = each_window()
   tab = open_saved("23", SavedWall { hung }, window: window)
   label = tab.bounding_box(css(".near-miss"))
-  expect gap(tab) == words and is_inside(label, tab.bounding_box(css("#stage")))
+  expect gap(tab) == words and is_within(label, tab.bounding_box(css("#stage")))
   expect not label.overlaps(tab.bounding_box(css("#stage .molding")))
 }
 
@@ -117,8 +110,7 @@ test "a group keeps its shape while it's dragged, and so does the preview of its
 }
 
 test "each tag shows its own picture, at its shape" {
-  hung = "dunes | (lighthouse / (whale | (cat / (peaks | (fox / lemons)))))"
-  tab = open_saved("24", SavedWall { hung }, window: each(phone, phone_on_its_side))
+  tab = open_saved("24", spiral, window: each(phone, phone_on_its_side))
   for picture in [Picture.fox, :lemons, :peaks, :cat] {
     tag = `[aria-label="Tag for the ` + picture.title + `"]`
     expect tab.attribute(css("{tag} image"), "href") == "./pictures/{picture.name}.svg"

@@ -1,6 +1,7 @@
 // "Start over" is never where a finger has just been.
 import test_tabs { css, wait }
 import ./state/saved { SavedWall }
+import ./support/boxes { middle, right }
 import ./support/opening { open_saved, phone }
 import ./support/playing { on_floor }
 
@@ -17,7 +18,7 @@ test "a second tap where a piece was put down or taken apart leaves the frame hu
   box = tab.bounding_box(button)
   page = tab.bounding_box(css("html"))
   for _ in 0..2 {
-    tab.finger_down(css("html"), box.x + across * box.width, box.y + box.height / 2.0 - page.y)
+    tab.finger_down(css("html"), box.x + across * box.width, middle(box).1 - page.y)
     tab.finger_up()
     expect not tab.is_visible(button)
     wait(1s)
@@ -47,7 +48,7 @@ test "in any window, Start over is a finger's width to one side of the buttons t
       start_over = tab.bounding_box("Start over")
       tab.press_in(piece, "enter")
       box = tab.bounding_box(button)
-      apart = max(start_over.x - box.x - box.width, box.x - start_over.x - start_over.width)
+      apart = max(start_over.x - right(box), box.x - right(start_over))
       expect apart >= finger_slop
       tab.press("escape")
     }

@@ -6,6 +6,7 @@ import ./rules/museum { exhibits }
 import ./rules/notation { block_of, write }
 import ./rules/pictures { Picture }
 import ./state/saved { SavedWall }
+import ./support/boxes { picture_box }
 import ./support/opening { open_saved }
 import ./support/playing { is_solved, move, tally }
 import ./views/wording { describe, names }
@@ -79,7 +80,7 @@ test "the browser draws each picture of a finished wall at its own place and sha
 
   expect (frame.height - 4.0 * unit).abs() < 0.1
   for (name, lengths) in expected {
-    box = tab.bounding_box(css("#piece-{name} image"))
+    box = picture_box(tab, name)
     for index, pixels in [box.x - frame.x, box.y - frame.y, box.width, box.height] {
       expect (pixels - lengths[index] * unit).abs() < 0.1
     }
