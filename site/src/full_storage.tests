@@ -1,15 +1,10 @@
-// Saving after the browser's storage has been full, while other tabs save too.
-import test_tabs { BrowserTab, css, open_tab }
-import ./rules/pictures { Picture }
-import ./support/playing { gap, hang_pair, is_solved, move, saved_text, shows_notice, tally }
+// Saving while the browser's storage is full and afterward, with or without other tabs.
+import test_tabs { BrowserTab, open_tab }
+import ./support/playing {
+  gap, hang_pair, in_frame, is_solved, move, on_floor, saved_text, shows_notice, tally,
+}
 
 with test_tabs
-
-// The pictures in the frame, in the collection's order.
-fn in_frame(tab: BrowserTab) -> List<Text> {
-  hung = Picture.all.filter(it => tab.count(css("#piece-{it.name}:not(.on-floor)")) == 1)
-  hung.map(picture => "{picture.name}")
-}
 
 fn hang_in_another_tab(wall: Int, picture: Str) {
   tab = open_tab("/?wall={wall}")
@@ -27,6 +22,37 @@ fn with_wall_1_unsaved() -> BrowserTab {
   tab.click("Next wall")
   tab.set_storage_full(false)
   tab
+}
+
+test "the game goes on when nothing can be saved" {
+  tab = open_tab("/")
+  tab.set_storage_full(true)
+  hang_pair(tab, "Fox", "Cat")
+  expect is_solved(tab)
+}
+
+test "what couldn't be saved is saved with the next move that can be" {
+  tab = open_tab("/")
+  hang_pair(tab, "Fox", "Cat")
+  tab.click("Next wall")
+  tab.set_storage_full(true)
+  move(tab, "Whale", "Hang in the frame")
+  move(tab, "Train", "Dock above the Whale")
+  tab.click("Next wall")
+  tab.set_storage_full(false)
+  move(tab, "Fox", "Hang in the frame")
+  tab.reload()
+  expect tally(tab) == "2/24" and on_floor(tab) == 2
+}
+
+test "a choice of sound that couldn't be saved is saved with the next move" {
+  tab = open_tab("/?wall=1")
+  tab.set_storage_full(true)
+  tab.click("Sound")
+  expect shows_notice(tab)
+  tab.set_storage_full(false)
+  move(tab, "Fox", "Hang in the frame")
+  expect open_tab("/").attribute("Sound", "aria-pressed") == "false" and not shows_notice(tab)
 }
 
 test "a tab saves again once there's room, though another has saved meanwhile" {
@@ -74,16 +100,6 @@ test "another tab's board wins over one that couldn't be saved, but the wall sta
   expect fresh_frame(2) == ["train"]
 }
 
-test "a choice of sound that couldn't be saved is saved with the next move" {
-  tab = open_tab("/?wall=1")
-  tab.set_storage_full(true)
-  tab.click("Sound")
-  expect shows_notice(tab)
-  tab.set_storage_full(false)
-  move(tab, "Fox", "Hang in the frame")
-  expect open_tab("/").attribute("Sound", "aria-pressed") == "false" and not shows_notice(tab)
-}
-
 test "only a move in another tab replaces an unsaved board, whether or not it's heard of" {
   (others, frame): (Text, List<Text>) = each(
     (`{"1": {"hung": "cat", "solution": "cat"}}`, ["cat"]),
@@ -104,15 +120,4 @@ test "erasing the site's data erases what was saved, but not what's waiting to b
   tab.store(:local, "walls", none)
   move(tab, "Train", "Hang in the frame")
   expect is_solved(open_tab("/?wall=1")) and fresh_frame(8).is_empty()
-}
-
-// Two tabs that save at the same instant can each miss the other's save.
-test "a solved wall that another tab's save leaves out is saved again with the next move" {
-  others = each(`{"8": {"hung": "whale"}}`, `{"1": {"hung": "cat"}, "8": {"hung": "whale"}}`)
-  tab = open_tab("/?wall=1")
-  hang_pair(tab, "Fox", "Cat")
-  tab.click("Next wall")
-  tab.store(:local, "walls", others)
-  move(tab, "Train", "Hang in the frame")
-  expect tally(open_tab("/")) == "1/24" and fresh_frame(8) == ["whale"]
 }

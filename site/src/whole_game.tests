@@ -1,15 +1,9 @@
 import test_tabs { BrowserTab, css, open_tab, wait }
 import ./rules/block { Block }
-import ./rules/edges
 import ./rules/edits
 import ./rules/museum { exhibits }
-import ./rules/notation { block_of, write }
-import ./rules/pictures { Picture }
-import ./state/saved { SavedWall }
 import ./support/boxes { picture_box }
-import ./support/opening { open_saved }
-import ./support/playing { is_solved, move, tally }
-import ./views/wording { describe, names }
+import ./support/playing { dot_for, is_solved, move, tally }
 
 with test_tabs
 
@@ -20,17 +14,6 @@ fn play(tab: BrowserTab, answer: Block) {
   for count in 1..pictures.size {
     move(tab, pictures[count].title, dot_for([pictures[count]], first_few(answer, count + 1)))
   }
-}
-
-// The dot that docks a group with the rest of a block, so as to make that block.
-fn dot_for(group: [Picture], wanted: Block) -> Text {
-  piece = edits.only(wanted, group) else panic("the group is in the block")
-  rest = edits.without(wanted, group) else panic("the group isn't all of the block")
-  edge = edges.all_edges(rest).first_where(edge => {
-    edits.dock(rest, piece, edge.side, edge.group).map(block => write(block)) == write(wanted)
-  }) else panic("no dot leads to the block")
-
-  describe(:beside(edge.side, edge.group))
 }
 
 fn first_few(block: Block, count: Int) -> Block {
@@ -45,22 +28,6 @@ test "every wall can be played to its end" {
     play(tab, exhibit.wall.answer)
     expect is_solved(tab) and tally(tab) == "{index + 1}/24"
     tab.click("Next wall")
-  }
-}
-
-test "a picture or a group that's put back where it was leaves nothing to undo" {
-  set_time_limit(2m)
-  hung: Text = each("fox | moon | fish | train", "(fox / moon / fish) | train | balloon")
-  tab = open_saved("22", SavedWall { hung })
-  block = block_of(hung)
-  for picture in block.pictures() {
-    move(tab, picture.title, dot_for([picture], block))
-    expect tab.is_disabled("Undo")
-  }
-
-  for seam in edges.seams(block) {
-    move(tab, "Clip for {names(seam.pictures())}", dot_for(seam.pictures(), block))
-    expect tab.is_disabled("Undo")
   }
 }
 

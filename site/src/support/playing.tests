@@ -1,5 +1,11 @@
 // Steps and questions that the page tests share.
 import test_tabs { BrowserTab, css }
+import ../rules/block { Block }
+import ../rules/edges
+import ../rules/edits
+import ../rules/notation { write }
+import ../rules/pictures { Picture }
+import ../views/wording { describe }
 
 // Clicks a picture or a clip, and then a dot.
 pub fn move(tab: BrowserTab, piece: Str, dot: Str) {
@@ -39,3 +45,20 @@ pub fn ask_for_step(tab: BrowserTab) {
 
 // The text that's saved, or "" if there's none.
 pub fn saved_text(tab: BrowserTab) -> Text { tab.stored(:local, "walls") else "" }
+
+// The dot that docks a group with the rest of a block, so as to make that block.
+pub fn dot_for(group: [Picture], wanted: Block) -> Text {
+  piece = edits.only(wanted, group) else panic("the group is in the block")
+  rest = edits.without(wanted, group) else panic("the group isn't all of the block")
+  edge = edges.all_edges(rest).first_where(edge => {
+    edits.dock(rest, piece, edge.side, edge.group).map(block => write(block)) == write(wanted)
+  }) else panic("no dot leads to the block")
+
+  describe(:beside(edge.side, edge.group))
+}
+
+// The pictures in the frame, in the collection's order.
+pub fn in_frame(tab: BrowserTab) -> List<Text> {
+  hung = Picture.all.filter(it => tab.count(css("#piece-{it.name}:not(.on-floor)")) == 1)
+  hung.map(picture => "{picture.name}")
+}
