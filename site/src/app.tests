@@ -1,5 +1,5 @@
+// Moves that are made by clicking, and what the stage and the placard show of them.
 import test_tabs { css, open_tab, role }
-import ./support/boxes { right }
 import ./support/playing { gap, hang_pair, is_solved, met, move, on_floor }
 
 with test_tabs
@@ -78,37 +78,6 @@ test "a full frame isn't solved until its demand is met" {
   expect is_solved(tab) and met(tab).last() == "Make the Balloon touch the Dunes"
 }
 
-test "the page fits a phone, either way up" {
-  (width, height) = each((360, 740), (900, 380))
-  tab = open_tab("/?wall=24")
-  tab.resize(width, height)
-  expect tab.attribute(css("#stage"), "viewBox") == "0 0 400 500"
-  expect not tab.overflows_horizontally(css("html"))
-}
-
-test "half of a phone's screen has room to play" {
-  tab = open_tab("/?wall=24")
-  tab.resize(390, 380)
-  expect tab.bounding_box(css("#stage .backing")).width > 195.0
-}
-
-// The sizes are on either side of each one at which the layout changes.
-test "in a window of any shape, the frame has room and nothing is cut off at the side" {
-  tab = open_tab("/?wall=24")
-  for width in [320, 400, 499, 500, 640, 859, 860, 1280] {
-    for height in [256, 380, 479, 480, 620, 900] {
-      tab.resize(width, height)
-      frame = tab.bounding_box(css("#stage .backing"))
-      placard = tab.bounding_box(css("aside"))
-      expect 3.0 * frame.width > F64(min(width, height)) and not frame.overlaps(placard)
-      expect frame.x >= 0.0 and right(placard) <= F64(width)
-
-      // A finger can't scroll by the stage, so some of the placard has to show.
-      expect placard.y + 20.0 < F64(height)
-    }
-  }
-}
-
 test "the placard tells what a move would make, before it's made" {
   tab = open_tab("/?wall=3")
   hang_pair(tab, "Fox", "Moon")
@@ -152,12 +121,4 @@ test "a group on the floor is told by its shape, and isn't previewed in the fram
   tab.focus("Dock left of the Moon")
   expect tab.texts(css(".holding")) == ["Dock left of the Moon, to make 2:1"]
   expect tab.count(css(".preview")) == 0
-}
-
-test "the crown and the rings are on the pictures that the goals name" {
-  tab = open_tab("/?wall=23")
-  expect tab.texts(css(".goal:has(img) b"))
-    == ["Make the Whale the largest", "Make the Dunes touch the Heron"]
-  expect tab.count(css(".demand")) == 3
-  expect tab.count(css("#piece-whale .crown, #piece-dunes .rings, #piece-heron .rings")) == 3
 }

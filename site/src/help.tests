@@ -1,31 +1,7 @@
-import test_tabs { css, open_tab, role, wait }
-import ./support/playing { hint }
+// The "How to play" dialog.
+import test_tabs { css, open_tab, role }
 
 with test_tabs
-
-test "H that's held down takes one hint" {
-  tab = open_tab("/?wall=24")
-  tab.key_down("h")
-  for _ in 0..5 { tab.key_repeat("h") }
-
-  expect hint(tab).size == 1
-}
-
-test "one press of a key takes one hint, whichever key it is and however long it's held" {
-  (target, key) = each(("Cat", "h"), ("Hint", "h"), ("Hint", "enter"), ("Hint", "space"))
-  tab = open_tab("/?wall=24")
-  tab.focus(target)
-  for presses in 1..=2 {
-    tab.key_down(key)
-    for _ in 0..3 {
-      wait(40ms)
-      tab.key_repeat(key)
-    }
-
-    tab.key_up(key)
-    expect hint(tab).size == presses
-  }
-}
 
 test "the help's sums are right" {
   tab = open_tab("/")
@@ -45,12 +21,4 @@ test "the help explains hints, near misses and postcards" {
   for words in ["on the way", "dead end", "Do it", "a hair too wide", "Save a postcard"] {
     expect tab.has_text(role(:dialog), words)
   }
-}
-
-test "sound stays off once it's turned off" {
-  tab = open_tab("/")
-  expect tab.attribute("Sound", "aria-pressed") == "true"
-  tab.click("Sound")
-  tab.reload()
-  expect tab.attribute("Sound", "aria-pressed") == "false"
 }

@@ -1,4 +1,4 @@
-import test_tabs { css, open_tab }
+import test_tabs { css, open_tab, wait }
 import ./state/saved { SavedWall }
 import ./support/opening { open_saved, open_with_save }
 import ./support/playing { ask_for_step, gap, hang_pair, hint, is_solved, move, on_floor, tally }
@@ -167,4 +167,28 @@ test "a screen reader is told the verdict and the step, by a status that was alr
   expect tab.texts(status) == [on_the_way]
   tab.press("h")
   expect tab.has_text(status, "Hang the Whale in the frame.") and not tab.has_text(status, "Do it")
+}
+
+test "H that's held down takes one hint" {
+  tab = open_tab("/?wall=24")
+  tab.key_down("h")
+  for _ in 0..5 { tab.key_repeat("h") }
+
+  expect hint(tab).size == 1
+}
+
+test "one press of a key takes one hint, whichever key it is and however long it's held" {
+  (target, key) = each(("Cat", "h"), ("Hint", "h"), ("Hint", "enter"), ("Hint", "space"))
+  tab = open_tab("/?wall=24")
+  tab.focus(target)
+  for presses in 1..=2 {
+    tab.key_down(key)
+    for _ in 0..3 {
+      wait(40ms)
+      tab.key_repeat(key)
+    }
+
+    tab.key_up(key)
+    expect hint(tab).size == presses
+  }
 }

@@ -62,3 +62,6 @@ pub fn in_frame(tab: BrowserTab) -> List<Text> {
   hung = Picture.all.filter(it => tab.count(css("#piece-{it.name}:not(.on-floor)")) == 1)
   hung.map(picture => "{picture.name}")
 }
+
+// How many pictures are in hand.
+pub fn held(tab: BrowserTab) -> Int { tab.count(css(`.piece[aria-pressed="true"]`)) }

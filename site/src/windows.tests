@@ -1,17 +1,48 @@
-// What's in sight on a phone, and in other small windows.
-import test_tabs { BrowserTab, css, role }
+// What fits and what's in sight, on a phone and in windows of other sizes.
+import test_tabs { BrowserTab, css, open_tab, role }
 import ./rules/museum { exhibits }
 import ./rules/notation { write }
 import ./rules/samples { sample_board }
 import ./state/painter { Painter }
 import ./state/saved { SavedWall }
 import ./support/boards { spiral }
-import ./support/boxes { is_inside, window_box }
+import ./support/boxes { is_inside, right, window_box }
 import ./support/fake_painter { FakePainter }
 import ./support/opening { desktop, each_window, open_saved, phone, phone_on_its_side }
 import ./support/playing { ask_for_step, hint, is_solved }
 
 with test_tabs
+
+test "the page fits a phone, either way up" {
+  (width, height) = each((360, 740), (900, 380))
+  tab = open_tab("/?wall=24")
+  tab.resize(width, height)
+  expect tab.attribute(css("#stage"), "viewBox") == "0 0 400 500"
+  expect not tab.overflows_horizontally(css("html"))
+}
+
+test "half of a phone's screen has room to play" {
+  tab = open_tab("/?wall=24")
+  tab.resize(390, 380)
+  expect tab.bounding_box(css("#stage .backing")).width > 195.0
+}
+
+// The sizes are on either side of each one at which the layout changes.
+test "in a window of any shape, the frame has room and nothing is cut off at the side" {
+  tab = open_tab("/?wall=24")
+  for width in [320, 400, 499, 500, 640, 859, 860, 1280] {
+    for height in [256, 380, 479, 480, 620, 900] {
+      tab.resize(width, height)
+      frame = tab.bounding_box(css("#stage .backing"))
+      placard = tab.bounding_box(css("aside"))
+      expect 3.0 * frame.width > F64(min(width, height)) and not frame.overlaps(placard)
+      expect frame.x >= 0.0 and right(placard) <= F64(width)
+
+      // A finger can't scroll by the stage, so some of the placard has to show.
+      expect placard.y + 20.0 < F64(height)
+    }
+  }
+}
 
 // The footer has the hint and the buttons, and is the one thing that's drawn over the placard.
 fn expect_all_in_sight(tab: BrowserTab) {
