@@ -1,6 +1,8 @@
 // Saving while the browser's storage is full and afterward, with or without other tabs.
 import test_tabs { BrowserTab, open_tab }
-import ./support/playing { gap, hang_pair, in_frame, is_solved, move, on_floor, saved_text, shows_notice, tally }
+import ./support/playing {
+  gap, hang_pair, in_frame, is_solved, move, on_floor, saved_text, shows_notice, tally,
+}
 
 with test_tabs
 
@@ -17,16 +19,10 @@ fn with_wall_1_unsaved() -> BrowserTab {
   tab = open_tab("/?wall=1")
   tab.set_storage_full(true)
   hang_pair(tab, "Fox", "Cat")
+  expect is_solved(tab)
   tab.click("Next wall")
   tab.set_storage_full(false)
   tab
-}
-
-test "the game goes on when nothing can be saved" {
-  tab = open_tab("/")
-  tab.set_storage_full(true)
-  hang_pair(tab, "Fox", "Cat")
-  expect is_solved(tab)
 }
 
 test "what couldn't be saved is saved with the next move that can be" {

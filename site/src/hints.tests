@@ -169,18 +169,11 @@ test "a screen reader is told the verdict and the step, by a status that was alr
   expect tab.has_text(status, "Hang the Whale in the frame.") and not tab.has_text(status, "Do it")
 }
 
-test "H that's held down takes one hint" {
-  tab = open_tab("/?wall=24")
-  tab.key_down("h")
-  for _ in 0..5 { tab.key_repeat("h") }
-
-  expect hint(tab).size == 1
-}
-
 test "one press of a key takes one hint, whichever key it is and however long it's held" {
-  (target, key) = each(("Cat", "h"), ("Hint", "h"), ("Hint", "enter"), ("Hint", "space"))
+  (focus, key): (Str?, Str) =
+    each((none, "h"), ("Cat", "h"), ("Hint", "h"), ("Hint", "enter"), ("Hint", "space"))
   tab = open_tab("/?wall=24")
-  tab.focus(target)
+  if focus is some(target) { tab.focus(target) }
   for presses in 1..=2 {
     tab.key_down(key)
     for _ in 0..3 {
