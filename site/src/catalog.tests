@@ -109,7 +109,7 @@ test "the list follows another tab's moves while it's open" {
 test "the list has what another tab saved unheard, and leaves that as it was" {
   tab = open_tab("/?wall=small-7")
   move(tab, "Moon", "Hang in the frame")
-  saved = `{"small-7": {"hints": 1}, "large-4821": {"hung": "whale"}}`
+  saved = `{"small-7": {"hung": ""}, "large-4821": {"hung": "whale"}}`
   tab.store(:local, "walls", saved, is_heard: false)
   expect listed(tab) == ["large-4821"] and tab.stored(:local, "walls") == saved
 }

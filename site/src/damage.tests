@@ -14,7 +14,7 @@ test "saved text that breaks the rules counts for nothing" {
 }
 
 test "one wall's damaged save costs no other wall its solution" {
-  damaged = each(`{"hints": "x"}`, `{"floor": 7}`, `{"hints": 1e99}`, "null", "[]", `"whale"`)
+  damaged = each(`{"floor": "x"}`, `{"floor": 7}`, `{"hung": 1e99}`, "null", "[]", `"whale"`)
   tab = open_with_save("\{\"1\": \{\"solution\": \"fox | cat\"}, \"2\": {damaged}}")
   expect tab.address() == "/?wall=2" and tally(tab) == "1/24"
   move(tab, "Whale", "Hang in the frame")
@@ -33,7 +33,7 @@ test "damage that comes from another tab leaves this one's wall and solution alo
   tab = open_tab("/")
   hang_pair(tab, "Fox", "Cat")
   saved = tab.stored(:local, "walls") else panic("nothing was saved")
-  tab.store(:local, "walls", `{"2": {"hints": "x"}, ` + saved[1..])
+  tab.store(:local, "walls", `{"2": {"floor": "x"}, ` + saved[1..])
   expect is_solved(tab) and tab.is_enabled("Undo")
   tab.click("Start over")
   tab.reload()

@@ -1,8 +1,6 @@
 // Saving while the browser's storage is full and afterward, with or without other tabs.
 import test_tabs { BrowserTab, open_tab }
-import ./support/playing {
-  gap, hang_pair, in_frame, is_solved, move, on_floor, saved_text, shows_notice, tally,
-}
+import ./support/playing { gap, hang_pair, in_frame, is_solved, move, on_floor, saved_text, shows_notice, tally }
 
 with test_tabs
 

@@ -76,17 +76,12 @@ test "a group on the floor is docked whole, or else taken apart" {
   expect on_floor(tab) == left and tab.count(css(".group-shape")) == 0
 }
 
-test "an old save's count of hints is ignored, and another tab's move takes the hint away" {
-  old_save =
-    `{"1": {"solution": "fox | cat"}, "5": {"hung": "balloon / dunes / lighthouse", "hints": 2}}`
-  tab = open_with_save(old_save, address: "/?wall=5")
-  expect on_floor(tab) == 0 and tab.is_visible("Yours is 1:4, too narrow") and hint(tab).is_empty()
+test "another tab's move takes the hint away" {
+  tab = open_saved("5", SavedWall { hung: "balloon / dunes / lighthouse" })
   ask_for_step(tab)
   expect hint(tab) == [one_down, "Put down the Lighthouse."]
-  expect tab.stored(:local, "walls") == old_save
   open_tab("/?wall=5").click("Start over")
   expect on_floor(tab) == 3 and hint(tab).is_empty() and tab.count("Do it") == 0
-  expect tally(tab) == "1/24"
 }
 
 test "asking neither mends nor sets aside a damaged save, and doesn't begin a new one" {

@@ -46,9 +46,9 @@ test "whatever is done after an unheard save, the page shows what's saved, and l
   hang_pair(tab, "Fox", "Moon")
   tab.click("Undo")
   others: Text = if is_this_wall {
-    `{"3": {"hung": "moon / lemons / fox", "hints": 2}}`
+    `{"3": {"hung": "moon / lemons / fox"}}`
   } else {
-    `{"1": {"hints": 1}, "3": {"hung": "fox", "floor": ["moon", "lemons"]}}`
+    `{"1": {"hung": "cat"}, "3": {"hung": "fox", "floor": ["moon", "lemons"]}}`
   }
 
   tab.store(:local, "walls", others, is_heard: false)

@@ -11,7 +11,7 @@ test "what's saved reads back" (walls: Map<Text, SavedWall>) {
 const sound_wall = SavedWall { hung: "fox", floor: ["cat"], solution: "cat | fox" }
 
 test "a damaged field costs only itself" (junk: json.Sample) {
-  field = each("hung", "floor", "hints", "solution", "unknown")
+  field = each("hung", "floor", "solution", "unknown")
   var entry = json.parse(json.encode(sound_wall)).tree()
   _ = entry.put(field, junk.tree())
   text = json.fill(`{"1": ?, "2": ?, "3": ?, "4": ?}`, sound_wall, entry, junk.tree(), sound_wall)
@@ -25,15 +25,26 @@ test "a damaged field costs only itself" (junk: json.Sample) {
 
 test "a repeated name, a huge number, broken text or deep nesting costs no other wall" {
   junk: Text = each(
-    `{"hints": 1, "hints": 2}`,
+    `{"floor": [], "floor": ["cat"]}`,
     `{"hung": "fox", "hung": "cat"}`,
     `{}, "2": {}`,
-    `{"hints": 99999999999999999999}`,
+    `{"hung": 99999999999999999999}`,
     `{"hung": "\ud800"}`,
     "[".repeat(5000) + "]".repeat(5000),
   )
-  walls = read_walls("\{\"2\": {junk}, \"1\": {json.encode(sound_wall)}}")
-  expect walls?.get("1") == sound_wall
+  text = "\{\"2\": {junk}, \"1\": {json.encode(sound_wall)}}"
+  expect read_walls(text)?.get("1") == sound_wall
+
+  // Broken text alone is still sound JSON, but it could come beside other damage.
+  expect salvage_walls(text)?.get("1") == sound_wall
+}
+
+test "an old save's count of hints is ignored, whatever it holds" (junk: json.Sample) {
+  any_json = json.fill("?", junk.tree())
+  count: Text = each("2", "99999999999999999999", `1, "hints": 2`, any_json)
+  sound = json.encode(sound_wall)
+  walls = read_walls("\{\"2\": \{\"hints\": {count}, {sound[1..]}, \"1\": {sound}}")
+  expect walls?.get("1") == sound_wall and walls?.get("2") == sound_wall
 }
 
 fn written(board: Board) -> (Text?, List<Text>) {
