@@ -1,5 +1,7 @@
 // Moves that are made by clicking, and what the stage and the placard show of them.
 import test_tabs { css, open_tab, role }
+import ./state/saved { SavedWall }
+import ./support/opening { open_saved }
 import ./support/playing { gap, hang_pair, is_solved, met, move, on_floor }
 
 with test_tabs
@@ -41,6 +43,17 @@ test "a picture from the floor swaps with one in the frame" {
   move(tab, "Fox", "Hang in the frame")
   move(tab, "Cat", "Swap with the Fox")
   expect on_floor(tab) == 1 and gap(tab) == "gap 1:1"
+}
+
+test "a group has dots only for docking, and a single picture has them for swapping too" {
+  tab = open_saved("8", SavedWall { hung: "heron | whale", floor: ["cat | teapot"] })
+  tab.click("Cat")
+  expect tab.count(css(".dot")) == 9 and tab.count(css(".dot.swap")) == 0
+  tab.click("Take apart")
+  tab.click("Cat")
+  expect tab.count(css(".dot")) == 15 and tab.count(css(".dot:not(.swap, .minor)")) == 9
+  expect tab.count(css(".dot.swap")) == 2
+  expect tab.count(css(`.dot.minor[aria-label$="the Teapot"]`)) == 4
 }
 
 test "a second click puts a picture back, and a click on another takes that one instead" {

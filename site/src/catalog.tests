@@ -3,10 +3,10 @@ import clock { FakeClock }
 import json
 import test_tabs { BrowserTab, css, open_blank_tab, open_tab, role, wait }
 import ./rules/wall_id { WallId }
-import ./state/saved { SavedWall }
+import ./state/saved { SavedWall, read_walls }
 import ./support/boxes { bottom, right }
 import ./support/opening { open_with_save, phone }
-import ./support/playing { is_solved, move, on_floor, tally }
+import ./support/playing { is_solved, move, on_floor, saved_text, tally }
 
 with test_tabs
 
@@ -87,6 +87,16 @@ test "daily walls come first, from the latest, and then surprises by size and nu
   }
 
   expect listed(tab) == ["2027-02-27", "2027-02-25", "small-7", "small-10", "large-4821"]
+}
+
+test "a wall whose address is spelled another way is saved and listed under its own key" {
+  tab = open_tab("/?wall=small-07")
+  move(tab, "Moon", "Hang in the frame")
+  walls = read_walls(saved_text(tab)) else panic("nothing was saved")
+  expect walls.keys() == ["small-7"] and walls.get("small-7")?.hung == "moon"
+  expect listed(tab) == ["small-7"]
+  tab.click("All walls")
+  expect tab.name_of(entries) == "A small surprise, No. 7"
 }
 
 test "an older save is listed without its nonsense, and is left as it was" {

@@ -1,7 +1,7 @@
 // A save that's damaged, before the page opens or while it's open.
 import test_tabs { css, open_tab }
 import ./support/opening { open_with_save }
-import ./support/playing { gap, hang_pair, is_solved, move, on_floor, tally }
+import ./support/playing { gap, hang_pair, in_frame, is_solved, move, on_floor, saved_text, tally }
 
 with test_tabs
 
@@ -38,6 +38,15 @@ test "damage that comes from another tab leaves this one's wall and solution alo
   tab.click("Start over")
   tab.reload()
   expect tally(tab) == "1/24"
+}
+
+test "what's sound in a damaged wall that comes from another tab is taken in" {
+  tab = open_tab("/")
+  hang_pair(tab, "Fox", "Cat")
+  tab.store(:local, "walls", `{"2": {"hung": "whale", "floor": 7}, ` + saved_text(tab)[1..])
+  expect tally(tab) == "1/24" and tab.is_enabled("Undo")
+  tab.click("Next wall")
+  expect tab.address() == "/?wall=2" and in_frame(tab) == ["whale"] and gap(tab) == "gap 3:1"
 }
 
 test "a save that can't be read at all is set aside, and not erased" {

@@ -1,6 +1,8 @@
 // Saving while the browser's storage is full and afterward, with or without other tabs.
-import test_tabs { BrowserTab, open_tab }
-import ./support/playing { gap, hang_pair, in_frame, is_solved, move, on_floor, saved_text, shows_notice, tally }
+import test_tabs { BrowserTab, css, open_tab, role }
+import ./support/playing {
+  gap, hang_pair, in_frame, is_solved, move, on_floor, saved_text, shows_notice, tally,
+}
 
 with test_tabs
 
@@ -90,6 +92,20 @@ test "another tab's board wins over one that couldn't be saved, but the wall sta
   fresh = open_tab("/?wall=1")
   expect tally(fresh) == "1/24" and in_frame(fresh) == ["cat"] and gap(fresh) == "gap 1:1"
   expect fresh_frame(2) == ["train"]
+}
+
+test "another tab's solution wins over one that couldn't be saved, though it then started over" {
+  tab = with_wall_1_unsaved()
+  other = open_tab("/?wall=1")
+  hang_pair(other, "Cat", "Fox")
+  other.click("Start over")
+  move(tab, "Train", "Hang in the frame")
+  fresh = open_tab("/?wall=1")
+  expect tally(fresh) == "1/24" and in_frame(fresh).is_empty() and fresh_frame(2) == ["train"]
+  fresh.click("All walls")
+  expect fresh.is_visible(role(:link, "Side by Side, solved"))
+  expect fresh.attribute(css("a.entry image:first-of-type"), "href") == "./pictures/cat.svg"
+  expect fresh.attribute(css("a.entry image:last-of-type"), "href") == "./pictures/fox.svg"
 }
 
 test "only a move in another tab replaces an unsaved board, whether or not it's heard of" {

@@ -1,17 +1,25 @@
 // Where Chromium draws shape labels, crowns and rings. scene/labels.tests tries many more boards,
 // but without a browser.
-import test_tabs { BrowserTab, css, open_tab }
+import test_tabs { BoundingBox, BrowserTab, css, open_tab }
 import ./rules/edges
 import ./rules/notation { block_of }
 import ./rules/pictures { Picture }
 import ./state/saved { SavedWall }
 import ./support/boards { each_crowded_wall }
-import ./support/boxes { area, is_inside, picture_box, shared_area }
+import ./support/boxes { area, bottom, is_inside, middle, picture_box, right, shared_area }
 import ./support/opening { each_window, open_saved, phone }
 import ./support/playing { held }
 import ./views/wording { names }
 
 with test_tabs
+
+fn label_box(tab: BrowserTab, name: Str) -> BoundingBox {
+  tab.bounding_box(css("#piece-{name} .tag rect"))
+}
+
+fn badge_box(tab: BrowserTab, name: Str) -> BoundingBox {
+  tab.bounding_box(css("#piece-{name} .disc"))
+}
 
 test "the crown and the rings are on the pictures that the goals name" {
   tab = open_tab("/?wall=23")
@@ -26,7 +34,7 @@ test "a picture's label stays on it, and hides under half of it" {
   tab = open_saved(key, saved, window: each_window())
   for picture in block_of(saved.hung).pictures() {
     image = picture_box(tab, picture.name)
-    label = tab.bounding_box(css("#piece-{picture.name} .tag rect"))
+    label = label_box(tab, picture.name)
     expect is_inside(label, image) and 2.0 * area(label) < area(image)
   }
 }
@@ -35,7 +43,7 @@ fn expect_no_label_under_a_handle(tab: BrowserTab, pictures: [Picture]) {
   handles = tab.bounding_boxes(css(".clip rect, .handle .card"))
   expect handles.size >= pictures.size - 1
   for picture in pictures {
-    label = tab.bounding_box(css("#piece-{picture.name} .tag rect"))
+    label = label_box(tab, picture.name)
     expect handles.all(handle => not handle.overlaps(label))
   }
 }
@@ -58,26 +66,48 @@ test "the Peaks' label moves out from under a clip, and each clip can still be p
   }
 
   // It doesn't hop back when the clips go.
-  label = tab.bounding_box(css("#piece-peaks .tag rect"))
+  label = label_box(tab, "peaks")
   tab.click("Dunes")
-  expect tab.count(css(".clip")) == 0 and tab.bounding_box(css("#piece-peaks .tag rect")) == label
+  expect tab.count(css(".clip")) == 0 and label_box(tab, "peaks") == label
 }
 
+// On a phone, its clips leave little room on several pictures.
+const tight_fit = SavedWall { hung: "(whale / lemons / peaks) | lighthouse | dunes | (fox / cat)" }
+
 test "the Lighthouse's rings and its label are both on it and in the clear" {
-  hung = "(whale / lemons / peaks) | lighthouse | dunes | (fox / cat)"
-  tab = open_saved("24", SavedWall { hung }, window: phone)
+  tab = open_saved("24", tight_fit, window: phone)
   image = picture_box(tab, "lighthouse")
-  label = tab.bounding_box(css("#piece-lighthouse .tag rect"))
-  rings = tab.bounding_box(css("#piece-lighthouse .disc"))
+  label = label_box(tab, "lighthouse")
+  rings = badge_box(tab, "lighthouse")
   expect not rings.overlaps(label)
   for box in [label, rings] {
     expect shared_area(box, image) > 0.999 * area(box)
     expect tab.bounding_boxes(css(".clip rect, .handle .card")).all(it => not it.overlaps(box))
   }
 
-  for seam in edges.seams(block_of(hung)) {
+  for seam in edges.seams(block_of(tight_fit.hung)) {
     tab.tap("Clip for {names(seam.pictures())}")
     expect held(tab) == seam.pictures().size
     tab.press("escape")
   }
+}
+
+// Whether a space of so many pixels is no more than a small margin.
+fn is_slight(space: F64) -> Bool { 0.0 <= space < 4.0 }
+
+test "in a tight fit, each label, crown and rings has the best place that's left to it" {
+  tab = open_saved("24", tight_fit, window: phone)
+  (fox, fox_label) = (picture_box(tab, "fox"), label_box(tab, "fox"))
+  expect is_slight(fox_label.x - fox.x) and is_slight(fox_label.y - fox.y)
+
+  (cat, cat_label, crown) = (picture_box(tab, "cat"), label_box(tab, "cat"), badge_box(tab, "cat"))
+  expect is_slight(cat_label.x - cat.x) and is_slight(bottom(cat) - bottom(cat_label))
+  expect is_slight(cat_label.y - bottom(crown)) and is_slight((crown.x - cat_label.x).abs())
+
+  (peaks_label, rings) = (label_box(tab, "peaks"), badge_box(tab, "peaks"))
+  expect is_slight(rings.x - right(peaks_label))
+  expect is_slight((bottom(rings) - bottom(peaks_label)).abs())
+
+  (lighthouse, (x, y)) = (picture_box(tab, "lighthouse"), middle(badge_box(tab, "lighthouse")))
+  expect (x - lighthouse.x).round() == 11.0 and (bottom(lighthouse) - y).round() == 45.0
 }

@@ -1,7 +1,8 @@
 import test_tabs { css, open_blank_tab, open_tab, role }
 import ./rules/museum { exhibits }
 import ./rules/notation
-import ./support/opening { open_with_save }
+import ./state/saved { SavedWall }
+import ./support/opening { open_saved, open_with_save }
 import ./support/playing { hang_pair, is_solved, on_floor, tally }
 
 with test_tabs
@@ -77,4 +78,15 @@ test "after the last wall comes one that was skipped, or else a surprise" {
   expect tab.address().starts_with(next)
   tab.click("All walls")
   expect tab.count(css(".finished")) == if skipped == 0 { 1 } else { 0 }
+}
+
+test "after the daily wall comes a medium surprise, and after a surprise one of its size" {
+  (key, hung, next, pictures) = each(
+    ("2027-01-09", "lighthouse | heron | (boat / teapot / train)", "/?wall=medium-", 5),
+    ("small-7", "(moon / lemons) | (lighthouse / heron)", "/?wall=small-", 4),
+  )
+  tab = open_saved(key, SavedWall { hung, solution: hung })
+  expect is_solved(tab) and tally(tab) == "0/24"
+  tab.click("Next wall")
+  expect tab.address().starts_with(next) and on_floor(tab) == pictures and tally(tab) == "0/24"
 }

@@ -9,7 +9,7 @@ import ./support/boards { spiral }
 import ./support/boxes { is_inside, right, window_box }
 import ./support/fake_painter { FakePainter }
 import ./support/opening { desktop, each_window, open_saved, phone, phone_on_its_side }
-import ./support/playing { ask_for_step, hint, is_solved }
+import ./support/playing { ask_for_step, gap, hang_pair, held, hint, in_frame, is_solved }
 
 with test_tabs
 
@@ -42,6 +42,18 @@ test "in a window of any shape, the frame has room and nothing is cut off at the
       expect placard.y + 20.0 < F64(height)
     }
   }
+}
+
+test "a piece in hand is put back only if a new size changes the stage, and that's no move" {
+  tab = open_saved("3", SavedWall {})
+  hang_pair(tab, "Fox", "Moon")
+  tab.click("Moon")
+  tab.resize(1000, 800)
+  expect tab.attribute("Moon", "aria-pressed") == "true"
+  tab.resize(800, 800)
+  expect held(tab) == 0 and gap(tab) == "gap 6:1"
+  tab.click("Undo")
+  expect in_frame(tab) == ["fox"]
 }
 
 // The footer has the hint and the buttons, and is the one thing that's drawn over the placard.
