@@ -14,7 +14,7 @@ import ./views/wording { names }
 with test_tabs
 
 fn label_box(tab: BrowserTab, name: Str) -> BoundingBox {
-  tab.bounding_box(css("#piece-{name} .tag rect"))
+  tab.bounding_box(css("#piece-{name} .label rect"))
 }
 
 fn badge_box(tab: BrowserTab, name: Str) -> BoundingBox {
@@ -57,7 +57,7 @@ test "no handle hides a label on a crowded wall" {
 test "the Peaks' label moves out from under a clip, and each clip can still be picked up" {
   hung = "((teapot | peaks) / whale) | cat"
   tab = open_saved("23", SavedWall { hung }, window: each_window())
-  expect tab.texts(css("#piece-peaks .tag")) == ["3:2"]
+  expect tab.texts(css("#piece-peaks .label")) == ["3:2"]
   expect_no_label_under_a_handle(tab, block_of(hung).pictures())
   for seam in edges.seams(block_of(hung)) {
     tab.click("Clip for {names(seam.pictures())}")

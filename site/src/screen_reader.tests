@@ -63,7 +63,7 @@ fn expect_told_as_drawn(tab: BrowserTab, pictures: [Picture]) {
   frame = tab.bounding_box(css("#stage .backing"))
   group_labels = tab.texts(css(".group-shape"))
   boxes = tab.bounding_boxes(css(".piece image"))
-  labels = tab.texts(css(".piece .tag"))
+  labels = tab.texts(css(".piece .label"))
   stage = List.filled_by(pictures.size, at => Drawn { picture: pictures[at], box: boxes[at] })
   for at, drawn in stage {
     (said, shape) = (told(tab, drawn.picture.title), in_words(labels[at]))

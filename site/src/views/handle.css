@@ -10,7 +10,7 @@
 .cord { stroke: #6b4815; stroke-width: 1.2; pointer-events: none }
 
 .reach { fill: none; stroke: var(--glow); stroke-width: 4; pointer-events: none }
-.reach-shape { --tag-paper: var(--glow) }
+.reach-shape { --label-paper: var(--glow) }
 .reach, .reach-shape { opacity: var(--reach, 0) }
 .fitting:has(:focus-visible) { --reach: 1 }
 @media (hover: hover) {

@@ -6,8 +6,8 @@ import ../state/drag
 import ../state/hand
 import ../state/hints
 import ./box { Box }
+import ./label { Label }
 import ./picture_tag { PictureTag }
-import ./tag { Tag }
 import ./wording { describe_hung, names }
 
 // A handle that had to move aside hangs by a cord.
@@ -26,7 +26,7 @@ pub view HandleView(handle: Handle, hung: Placed) {
 
   <g class="fitting">
     <Box class="reach" area={hung.area_of(group)}/>
-    <Tag class="reach-shape" text={shape.text()} at={at.moved(0.0, -28.0)}/>
+    <Label class="reach-shape" text={shape.text()} at={at.moved(0.0, -28.0)}/>
     <g
       class="handle"
       role="button"

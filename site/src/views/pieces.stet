@@ -11,7 +11,7 @@ import ../state/screen
 import ./artwork { Artwork }
 import ./badge { Badge }
 import ./box { Box }
-import ./tag { Tag }
+import ./label { Label }
 import ./wording { describe_picture }
 
 pub view Piece(sprite: Sprite) {
@@ -47,7 +47,7 @@ view Labels(sprite: Sprite) {
 
   <g class="labels" style.transform="translate({sprite.area.x}px, {sprite.area.bottom()}px)">
     <g class.under-dots={is_under_dots} style.scale={places.scale}>
-      <Tag class="shape" text={picture.shape().text()} at={places.shape}/>
+      <Label class="shape" text={picture.shape().text()} at={places.shape}/>
       if places.badge is some(at) {
         for demand in demands key demand { <Badge demand={demand} at={at}/> }
       }

@@ -16,7 +16,7 @@ text { text-anchor: middle; dominant-baseline: central }
 
 pattern rect { fill: #dbcfb5 }
 .gap text { font: italic 17px var(--font-heading); fill: #5c4c2e }
-.near-miss { --tag-paper: var(--glow) }
+.near-miss { --label-paper: var(--glow) }
 
 .invitation text { font: italic 20px var(--font-heading); fill: #6f5f40 }
 .invitation .large { font-size: 32px; font-style: normal; fill: #4f4230 }

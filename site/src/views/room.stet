@@ -4,7 +4,7 @@ import ../scene/geometry { Area }
 import ../scene/scene { BareWall, Stage }
 import ../scene/spots { midpoint }
 import ./box { Box }
-import ./tag { Tag }
+import ./label { Label }
 
 // The floor runs on past the stage's edges, to fill a window of any width.
 const far = 4000.0
@@ -101,7 +101,7 @@ pub view Gap(bare: BareWall, outside: Area) {
     if bare.area.shorter_side() > 16.0 {
       <text transform={label_position(bare.area)}>"gap {bare.shape.text()}"</text>
     } else {
-      <Tag
+      <Label
         class="near-miss"
         text="A hair too {if bare.filled_by is :beside(:top, _) { "wide" } else { "narrow" }}"
         at={midpoint(outside, :top, -16.0)}

@@ -11,7 +11,7 @@ svg {
 }
 
 
-.group-shape { --tag-paper: var(--glow) }
+.group-shape { --label-paper: var(--glow) }
 
 /* When the wall is done the lamp comes up, and the labels get out of the way. The backing
    goes dark, since a pale one would glint through the seams where they fall between two pixels. */

@@ -8,10 +8,10 @@ import ../state/hand
 import ../state/hints
 import ../state/screen
 import ./handle { Cord, HandleView }
+import ./label { Label }
 import ./marks { Marks }
 import ./pieces { Carried, Piece }
 import ./room { Floor, Frame, Gap, Gleam, Invitation }
-import ./tag { Tag }
 import ./targets { Targets }
 
 pub view StageView() {
@@ -58,7 +58,7 @@ view Foreground(scene: Scene) {
   if drag.carried_at is not none { <Carried scene={scene}/> }
   if hints.step is some(step) { <Marks step={step} scene={scene}/> }
   for placed in scene.floor if placed.sprites.size > 1 key placed.block {
-    <Tag class="group-shape" text={placed.shape.text()} at={midpoint(placed.area, :bottom, -12.0)}/>
+    <Label class="group-shape" text={placed.shape.text()} at={midpoint(placed.area, :bottom, -12.0)}/>
   }
   if hand.is_holding {
     <Targets/>
