@@ -5,6 +5,7 @@ import ./move_lemmas { Merge, is_block_of, merge_docks, taking_down }
 import ./moves { blocks_with, can_dock, can_lift, is_hung, is_just, is_on_floor, lies }
 import ./notation { write }
 import ./pictures { Picture, Selection, occurrences }
+import ./puzzle { Puzzle }
 import ./sides { first_of, has }
 
 // Where a player can put what they're carrying.
@@ -121,6 +122,10 @@ pub fn Board.carry(edit self, group: [Picture], destination: Destination) {
 // There's a picture in the frame, or a group on the floor.
 pub fn Board.is_begun(self) -> Bool {
   @hung is not none or @floor.any(block => block is :pair(_, _, _))
+}
+
+pub fn Board.solves(self, puzzle: Puzzle) -> Bool {
+  @hung is some(block) and puzzle.is_solved_by(block)
 }
 
 // A row that's joined in another order is the same row to a player, though it's not an equal block.

@@ -23,7 +23,7 @@ pub fn Hint.of(puzzle: Puzzle, board: Board) -> Hint? {
     stays_on_the_way(puzzle, board, hint.step)
   }
 
-  if board.hung is some(block) and puzzle.is_solved_by(block) { return none }
+  if board.solves(puzzle) { return none }
   ways = Ways(puzzle)
   verdict = ways.verdict(board.hung)
   step: Step = match verdict {

@@ -26,6 +26,9 @@ pub fn Picture.shape(self) -> Ratio { Ratio(@width, @height) }
 
 expect Picture.boat.shape().text() == "3:2"
 
+// Where its file is served, from site/public.
+pub fn Picture.address(self) -> Url { "./pictures/{@name}.svg" }
+
 pub fn occurrences(pictures: [Picture], wanted: Picture) -> Int {
   claim result == pictures.count_of(wanted)
 

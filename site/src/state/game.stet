@@ -31,7 +31,7 @@ pub var wall = @id.wall()
 pub var board = saved_wall(@id).board(@wall.puzzle)
 var history = undo.History<Board>.new()
 
-pub live is_solved = @board.hung is some(block) and @wall.puzzle.is_solved_by(block)
+pub live is_solved = @board.solves(@wall.puzzle)
 pub live is_untouched = not @board.is_begun()
 pub live can_undo = @history.can_undo()
 pub live can_redo = @history.can_redo()

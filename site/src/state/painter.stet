@@ -36,7 +36,7 @@ fn png_of(cells: [Cell]) -> List<u8> {
 
 fn load(picture: Picture) -> HTMLImageElement {
   image = Image()
-  image.src = "./pictures/{picture.name}.svg"
+  image.src = picture.address()
   await image.decode()
   image
 }

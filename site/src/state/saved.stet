@@ -78,7 +78,7 @@ pub fn SavedWall.keep(edit self, board: Board, puzzle: Puzzle) {
 
   @hung = board.hung.map(block => notation.write(block)) else ""
   @floor = board.floor.map(block => notation.write(block))
-  if board.hung is some(block) and puzzle.is_solved_by(block) { @solution = @hung }
+  if board.solves(puzzle) { @solution = @hung }
 }
 
 pub fn SavedWall.solved_with(self, puzzle: Puzzle) -> Block? {

@@ -35,8 +35,7 @@ pub fn unfinished(walls: Map<Text, SavedWall>, today: WallId) -> List<WallId> {
 // A wall that would open as solved is finished, even if the record of its solution was damaged.
 fn is_unfinished(saved: SavedWall, puzzle: Puzzle) -> Bool {
   board = saved.board(puzzle)
-  is_solved = board.hung is some(block) and puzzle.is_solved_by(block)
-  board.is_begun() and not is_solved and saved.solved_with(puzzle) is none
+  board.is_begun() and not board.solves(puzzle) and saved.solved_with(puzzle) is none
 }
 
 table rank(id: WallId) -> (Int, Int) {

@@ -96,7 +96,7 @@ view GoalRow(goal: Goal) {
     </span>
     <div><b>{goal.text}</b><small>{goal.detail}</small></div>
     for picture in goal.pictures key picture {
-      <img src="./pictures/{picture.name}.svg" alt=""/>
+      <img src={picture.address()} alt=""/>
     }
   </li>
 }

@@ -58,7 +58,11 @@ view Foreground(scene: Scene) {
   if drag.carried_at is not none { <Carried scene={scene}/> }
   if hints.step is some(step) { <Marks step={step} scene={scene}/> }
   for placed in scene.floor if placed.sprites.size > 1 key placed.block {
-    <Label class="group-shape" text={placed.shape.text()} at={midpoint(placed.area, :bottom, -12.0)}/>
+    <Label
+      class="group-shape"
+      text={placed.shape.text()}
+      at={midpoint(placed.area, :bottom, -12.0)}
+    />
   }
   if hand.is_holding {
     <Targets/>
