@@ -4,8 +4,9 @@ import test_tabs { BoundingBox, BrowserTab, css, open_tab }
 import ./rules/edges
 import ./rules/notation { block_of }
 import ./rules/pictures { Picture }
+import ./scene/sizes
 import ./state/saved { SavedWall }
-import ./support/boards { each_crowded_wall }
+import ./support/boards { each_crowded_wall, spiral }
 import ./support/boxes { area, bottom, is_inside, middle, picture_box, right, shared_area }
 import ./support/opening { each_window, open_saved, phone }
 import ./support/playing { held }
@@ -110,4 +111,19 @@ test "in a tight fit, each label, crown and rings has the best place that's left
 
   (lighthouse, (x, y)) = (picture_box(tab, "lighthouse"), middle(badge_box(tab, "lighthouse")))
   expect (x - lighthouse.x).round() == 11.0 and (bottom(lighthouse) - y).round() == 45.0
+}
+
+fn has_size(box: BoundingBox, width: F64, height: F64) -> Bool {
+  (box.width - width).abs() < 0.01 and (box.height - height).abs() < 0.01
+}
+
+// On a desktop a unit of the stage is a pixel. A box leaves out the outline.
+test "a label, a badge, a clip and a tag are drawn at the sizes that the scene finds room for" {
+  tab = open_saved("24", spiral)
+  expect has_size(label_box(tab, "dunes"), sizes.label_width(3), sizes.label_height)
+  expect has_size(badge_box(tab, "lighthouse"), 2.0 * sizes.badge_radius, 2.0 * sizes.badge_radius)
+  tag = tab.bounding_box(css(`[aria-label="Tag for the Lemons"] .card`))
+  expect has_size(tag, sizes.tag_width, sizes.tag_height)
+  clip = tab.bounding_box(css(`[aria-label="Clip for the Fox and Lemons"] rect`))
+  expect has_size(clip, sizes.clip_thickness, sizes.clip_length)
 }

@@ -3,6 +3,8 @@ import ../rules/ratio { Ratio }
 
 pub data Point { x: F64, y: F64 }
 
+pub const origin = Point { x: 0.0, y: 0.0 }
+
 pub fn Point.distance(self, other: Point) -> F64 { (@x - other.x).hypot(@y - other.y) }
 
 pub fn Point.moved(self, dx: F64, dy: F64) -> Point { Point { x: @x + dx, y: @y + dy } }

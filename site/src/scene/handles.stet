@@ -6,6 +6,7 @@ import ../rules/pictures { Picture }
 import ./crowding { Sliding, nearest_free }
 import ./geometry { Area, Point, around }
 import ./scene { Scene }
+import ./sizes { clip_length, clip_thickness, outline_width, tag_height, tag_width }
 import ./spots { midpoint }
 
 // A click within this distance of a handle is for that handle.
@@ -24,11 +25,13 @@ pub data Handle { key group: List<Picture>, kind: HandleKind, anchor: Point, at:
 
 // What it hides, with its outline.
 pub fn Handle.area(self) -> Area {
-  match @kind {
-    :clip(:row) => around(@at, 29.0, 15.0)
-    :clip(:column) => around(@at, 15.0, 29.0)
-    :tag(_) => around(@at, 27.0, 29.0)
+  (width, height) = match @kind {
+    :clip(:row) => (clip_length, clip_thickness)
+    :clip(:column) => (clip_thickness, clip_length)
+    :tag(_) => (tag_width, tag_height)
   }
+
+  around(@at, width + outline_width, height + outline_width)
 }
 
 pub fn handles_for(scene: Scene) -> List<Handle> {

@@ -4,15 +4,15 @@ import ./geometry { Area, Point, around }
 import ./handles { Handle }
 import ./placed { Sprite }
 import ./scene { Stage }
+import ./sizes { badge_radius, label_height, outline_width }
 
 // On a picture that's narrower or lower than this, the labels shrink so as not to hide it.
 pub const labels_room = 35.0
 
 // These sizes are before any shrinking. Every picture's shape is three characters long.
-const label_width = 29.0
-const label_height = 18.0
-const badge_size = 22.0
-const badge_outline = 0.5
+const label_width = sizes.label_width(3)
+const badge_size = 2.0 * badge_radius
+const badge_outline = outline_width / 2.0
 const inset = 3.0
 
 const usual_place = Point { x: inset + label_width / 2.0, y: -inset - label_height / 2.0 }

@@ -1,6 +1,8 @@
+import ../scene/geometry { around, origin }
 import ../scene/handles { Handle, handle_reach }
 import ../scene/marks { moved_by }
 import ../scene/placed { Placed }
+import ../scene/sizes { clip_length, clip_thickness, outline_width }
 import ../state/activation
 import ../state/drag
 import ../state/hand
@@ -9,6 +11,8 @@ import ./box { Box }
 import ./label { Label }
 import ./picture_tag { PictureTag }
 import ./wording { describe_hung, names }
+
+const clip = around(origin, clip_length, clip_thickness)
 
 // A handle that had to move aside hangs by a cord.
 pub view Cord(handle: Handle) {
@@ -44,7 +48,7 @@ pub view HandleView(handle: Handle, hung: Placed) {
       <circle r={handle_reach}/>
       match handle.kind {
         :clip(axis) => <g class="clip" transform="rotate({if axis == :row { 0 } else { 90 }})">
-          <rect x="-14" y="-7" width="28" height="14" rx="7"/>
+          <Box area={clip} rx={clip_thickness / 2.0} stroke-width={outline_width}/>
           <path d="M-7 0h.1M7 0h.1"/>
         </g>
         :tag(picture) => <PictureTag

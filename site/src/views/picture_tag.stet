@@ -1,10 +1,10 @@
 import ../rules/pictures { Picture }
-import ../scene/geometry { Area }
+import ../scene/geometry { Area, around, origin }
+import ../scene/sizes { tag_height, tag_width }
 import ./artwork { Artwork }
 import ./box { Box }
 
-// It's no larger than a handle's reach, so that tags don't hide each other.
-const card = Area { x: -13.0, y: -14.0, width: 26.0, height: 28.0 }
+const card = around(origin, tag_width, tag_height)
 const space = Area { x: -11.5, y: -12.5, width: 23.0, height: 17.0 }
 
 // A picture over its shape. Two of a wall's pictures can have the same shape.
