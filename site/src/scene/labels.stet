@@ -5,20 +5,18 @@ import ./handles { Handle }
 import ./placed { Sprite }
 import ./scene { Stage }
 import ./sizes { badge_radius, label_height, outline_width }
+import ./stops { Slider, nearest_stops, sliver }
 
-// On a picture that's narrower or lower than this, the labels shrink so as not to hide it.
-pub const labels_room = 35.0
-
-// These sizes are before any shrinking. Every picture's shape is three characters long.
+// Every picture's shape is three characters long.
 const label_width = sizes.label_width(3)
-const badge_size = 2.0 * badge_radius
-const badge_outline = outline_width / 2.0
+
+// The space between a label and its picture's edges, and between a label and its badge.
 const inset = 3.0
 
-const usual_place = Point { x: inset + label_width / 2.0, y: -inset - label_height / 2.0 }
+// On a picture that's narrower or lower than this, the labels shrink so as not to hide it.
+pub const labels_room = label_width + 2.0 * inset
 
-// A label that stands beside a handle leaves this much, or rounding could make the two overlap.
-const sliver = 0.01
+const usual_place = Point { x: inset + label_width / 2.0, y: -inset - label_height / 2.0 }
 
 // The points are middles. They're measured from the picture's bottom left corner, and then scaled.
 pub data LabelPlaces { scale: F64, shape: Point, badge: Point? }
@@ -33,20 +31,22 @@ pub fn place_labels(
   has_badge: Bool,
 ) -> LabelPlaces {
   scale = min(stage.label_scale, sprite.area.shorter_side() / labels_room)
+  face = Face(sprite, handles, scale)
+  if not has_badge {
+    return LabelPlaces { scale, shape: face.place_for_label(), badge: none }
+  }
+
+  (shape, badge) = face.places_for_both()
+  LabelPlaces { scale, shape, badge }
+}
+
+fn Face.new(sprite: Sprite, handles: [Handle], scale: F64) -> Face {
   on_it = handles.map(handle => handle.area()).filter(it => it.shared_with(sprite.area) > 0.0)
-  face = Face {
+  Face {
     area: measured(sprite.area, sprite.area, scale),
     is_wide: sprite.picture.width > sprite.picture.height,
     handles: on_it.map(it => measured(it, sprite.area, scale)),
   }
-
-  label = face.place_for_label()
-  if not has_badge { return LabelPlaces { scale, shape: label, badge: none } }
-  if face.label_leaving_room(label) is some(shape) {
-    return LabelPlaces { scale, shape, badge: face.place_for_badge(shape) }
-  }
-
-  LabelPlaces { scale, shape: label, badge: face.nook(label) else face.place_for_badge(label) }
 }
 
 fn measured(area: Area, picture: Area, scale: F64) -> Area {
@@ -58,67 +58,85 @@ fn measured(area: Area, picture: Area, scale: F64) -> Area {
   }
 }
 
+// In order of preference: the usual corner, another corner, and wherever it's least hidden.
 fn Face.place_for_label(self) -> Point {
-  if @label_hidden(usual_place) == 0.0 { return usual_place }
-  far = Point { x: @area.right() - usual_place.x, y: @area.y - usual_place.y }
-  var xs: List<F64> = [usual_place.x, far.x], ys: List<F64> = [usual_place.y, far.y]
-  corner = @clearest(xs, ys)
-  if @label_hidden(corner) == 0.0 { return corner }
-
-  // A label that's clear anywhere can slide left and down until it meets an edge or a handle, so
-  // only such places need be tried.
-  for handle in @handles {
-    (x, y) = (handle.right() + label_width / 2.0 + sliver, handle.y - label_height / 2.0 - sliver)
-    if usual_place.x < x < far.x { xs.push(x) }
-    if far.y < y < usual_place.y { ys.push(y) }
-  }
-
-  @clearest(xs, ys)
+  @if_clear(usual_place)
+    else @if_clear(@clearest(@label_stops([])))
+    else @clearest(@label_stops(@handles))
 }
 
-fn Face.clearest(self, xs: [F64], ys: [F64]) -> Point {
-  places = ys.flat_map(y => xs.map(x => Point { x, y }))
-  places.min_by(place => {
-    badge = around(@badge_beside(place), badge_size, badge_size)
-    (@label_hidden(place), @astray(badge).round())
+// The label's place and the badge's, in order of preference. The label comes first, so it gives up
+// its own best place only if both are then clear.
+fn Face.places_for_both(self) -> (Point, Point) {
+  label = @place_for_label()
+  @both_clear(label)
+    else @both_clear_with_label_moved(label)
+    else @nook(label).map(badge => (label, badge))
+    else (label, @place_for_badge(label))
+}
+
+fn Face.if_clear(self, label: Point) -> Point? {
+  if @hidden(label_area(label)) == 0.0 { label } else { none }
+}
+
+// A label slides toward its usual corner.
+fn Face.label_stops(self, obstacles: [Area]) -> List<Point> {
+  slider = Slider {
+    width: label_width,
+    height: label_height,
+    corner: usual_place,
+    opposite: Point { x: @area.right() - usual_place.x, y: @area.y - usual_place.y },
+    heading: :left_and_down,
+  }
+
+  slider.stops(obstacles)
+}
+
+// Of two places where a label is equally hidden, the better has more room for a badge beside it.
+// That's only roughly judged, so that a grazed outline doesn't send the label to a later place.
+fn Face.clearest(self, labels: [Point]) -> Point {
+  labels.min_by(label => {
+    (@hidden(label_area(label)), @astray(badge_area(@badge_beside(label), outline: 0.0)).round())
   }) else panic("there are four corners")
 }
 
-fn Face.label_hidden(self, place: Point) -> F64 {
-  @hidden(around(place, label_width, label_height))
+fn Face.both_clear(self, label: Point) -> (Point, Point)? {
+  badge = @place_for_badge(try @if_clear(label))
+  if @astray(badge_area(badge)) == 0.0 { (label, badge) } else { none }
 }
 
-// The nearest clear place for the label that leaves one for the badge too.
-fn Face.label_leaving_room(self, from: Point) -> Point? {
-  others = stops(around(from, label_width, label_height), @area.grown(-inset), @handles)
-  ([from] + others).first_where(place => {
-    @label_hidden(place) == 0.0 and @astray(badge_area(@place_for_badge(place))) == 0.0
-  })
-}
-
-// Beside the label is best, then a little way off everything, and then wherever it's least astray.
-fn Face.place_for_badge(self, label: Point) -> Point {
-  beside = @badge_beside(label)
-  label_area = around(label, label_width, label_height)
-  obstacles = @handles + [label_area]
-  var places: List<Point> = [beside]
-  for margin in [inset, 0.0] {
-    places.append(stops(badge_area(beside).grown(margin), @area, obstacles))
+// The label moves no further than it has to.
+fn Face.both_clear_with_label_moved(self, from: Point) -> (Point, Point)? {
+  for label in nearest_stops(label_area(from), @area.grown(-inset), @handles) {
+    if @both_clear(label) is some(places) { return places }
   }
 
-  places.retain(place => badge_area(place).shared_with(label_area) == 0.0)
+  none
+}
+
+// In order of preference: beside the label, a little way off everything, right against something,
+// and wherever it's least astray. It's never on the label.
+fn Face.place_for_badge(self, label: Point) -> Point {
+  beside = @badge_beside(label)
+  taken = label_area(label)
+  obstacles = @handles + [taken]
+  var places: List<Point> = [beside]
+  for margin in [inset, 0.0] {
+    places.append(nearest_stops(badge_area(beside).grown(margin), @area, obstacles))
+  }
+
+  places.retain(place => badge_area(place).shared_with(taken) == 0.0)
   places.min_by(place => @astray(badge_area(place))) else panic("there's a place beside the label")
 }
 
-// A badge is round, so it may fit between corners where its square doesn't. Only a small picture is
-// that crowded, so it can be tried all over, half a unit at a time.
+// A badge's disc may fit between corners where its square doesn't. Only a small picture is that
+// crowded, so it can be tried all over, half a unit at a time.
 fn Face.nook(self, label: Point) -> Point? {
-  radius = badge_size / 2.0
-  room = @area.grown(-radius)
-  obstacles = @handles + [around(label, label_width, label_height)]
+  room = @area.grown(-badge_radius)
+  obstacles = @handles + [label_area(label)]
   var place = Point { x: room.x, y: room.y }
   while place.y <= room.bottom() {
-    if obstacles.all(it => it.distance(place) >= radius) { return place }
+    if obstacles.all(it => it.distance(place) >= badge_radius) { return place }
     place.x += 0.5
     if place.x > room.right() { place = Point { x: room.x, y: place.y + 0.5 } }
   }
@@ -126,25 +144,30 @@ fn Face.nook(self, label: Point) -> Point? {
   none
 }
 
-// Where something's middle comes to rest if it slides about in `room`, the nearest place first.
-fn stops(moving: Area, room: Area, obstacles: [Area]) -> List<Point> {
-  xs = stops_along(moving.width, room.x, room.right(), obstacles.map(it => (it.x, it.right())))
-  ys = stops_along(moving.height, room.y, room.bottom(), obstacles.map(it => (it.y, it.bottom())))
-  places = ys.flat_map(y => xs.map(x => Point { x, y }))
-  places.sorted_by(place => place.distance(moving.center()))
+// The steps from the middle of a label in its usual corner to the middle of its badge. On a wide
+// picture the badge's outline is an inset to the right, and its disc stands level with the label.
+// On any other its disc is an inset above, and its outline is flush with the label's left edge.
+const outlined_radius = badge_radius + outline_width / 2.0
+const step_along = (label_width / 2.0 + inset + outlined_radius, label_height / 2.0 - badge_radius)
+const step_up = (outlined_radius - label_width / 2.0, -label_height / 2.0 - inset - badge_radius)
+
+// It's along the picture's longer side from the label. In the picture's other quarters the step is
+// mirrored, so that it's still toward the middle.
+fn Face.badge_beside(self, label: Point) -> Point {
+  (dx, dy) = if @is_wide { step_along } else { step_up }
+  (is_left, is_low) = (label.x <= @area.center().x + sliver, label.y >= @area.center().y)
+  label.moved(if is_left { dx } else { -dx }, if is_low { dy } else { -dy })
 }
 
-fn stops_along(size: F64, from: F64, to: F64, obstacles: [(F64, F64)]) -> List<F64> {
-  (low, high) = (from + size / 2.0, to - size / 2.0)
-  var middles: List<F64> = [low, high]
-  for (start, end) in obstacles {
-    middles.extend([start - size / 2.0 - sliver, end + size / 2.0 + sliver])
-  }
+fn label_area(label: Point) -> Area { around(label, label_width, label_height) }
 
-  middles.filter(middle => low <= middle <= high)
+// Only rectangles can slide to a stop, so a badge is placed by the square round it.
+fn badge_area(badge: Point, outline: F64 = outline_width) -> Area {
+  around(badge, 2.0 * badge_radius, 2.0 * badge_radius).grown(outline / 2.0)
 }
 
-fn badge_area(place: Point) -> Area { around(place, badge_size, badge_size).grown(badge_outline) }
+// How much of an area would be under a handle.
+fn Face.hidden(self, area: Area) -> F64 { @handles.map(handle => handle.shared_with(area)).sum() }
 
 // How much of a badge would be under a handle or off the picture.
 fn Face.astray(self, badge: Area) -> F64 {
@@ -152,13 +175,4 @@ fn Face.astray(self, badge: Area) -> F64 {
 
   // What's less than this is only a float's error.
   if astray < 1e-6 { 0.0 } else { astray }
-}
-
-fn Face.hidden(self, area: Area) -> F64 { @handles.map(handle => handle.shared_with(area)).sum() }
-
-// It's along the picture's longer side from the label, toward the middle.
-fn Face.badge_beside(self, place: Point) -> Point {
-  (across, down) = if @is_wide { (29.0, 2.0) } else { (-3.0, 23.0) }
-  (is_left, is_low) = (place.x <= @area.center().x + sliver, place.y >= @area.center().y)
-  place.moved(if is_left { across } else { -across }, if is_low { -down } else { down })
 }
