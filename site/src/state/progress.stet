@@ -52,22 +52,39 @@ pub fn Progress.forget_saved(edit self) {
   @walls.retain((key, wall) => stored.get(key) != wall)
 }
 
-// The board is theirs if they've moved its pictures, and the solution if they've found another.
+// Joins what this tab has of a wall with what another has saved. Both began from `before`.
 fn merged(key: Str, before: SavedWall, ours: SavedWall, theirs: SavedWall) -> SavedWall {
   if theirs == ours { return ours }
   id = WallId.parse(key) else return theirs
   puzzle = id.wall().puzzle
-  has_moved = not theirs.board(puzzle).looks_like(before.board(puzzle))
-  keeps_board = not is_same_board(ours, before) and not has_moved
-  has_solved = theirs.solution != before.solution and theirs.solved_with(puzzle) is not none
-  keeps_solution = ours.solved_with(puzzle) is not none and not has_solved
   SavedWall {
-    ..if keeps_board { ours } else { theirs },
-    solution: if keeps_solution { ours.solution } else { theirs.solution },
+    ..with_winning_board(before, ours, theirs, puzzle),
+    solution: winning_solution(before, ours, theirs, puzzle),
   }
 }
 
-fn is_same_board(a: SavedWall, b: SavedWall) -> Bool { a.hung == b.hung and a.floor == b.floor }
+fn with_winning_board(
+  before: SavedWall,
+  ours: SavedWall,
+  theirs: SavedWall,
+  puzzle: Puzzle,
+) -> SavedWall {
+  // If this tab has written nothing here, it has nothing to lose, and takes their text as it is.
+  if ours.hung == before.hung and ours.floor == before.floor { return theirs }
+
+  // Otherwise it gives way only to a real move. Their text can't tell that, since putting a piece
+  // back where it was saves too, and may spell the same board in another way.
+  if theirs.board(puzzle).looks_like(before.board(puzzle)) { ours } else { theirs }
+}
+
+// A solution that they've found since is the latest. Otherwise ours stays, if it counts.
+fn winning_solution(before: SavedWall, ours: SavedWall, theirs: SavedWall, puzzle: Puzzle) -> Text {
+  if theirs.solution != before.solution and theirs.solved_with(puzzle) is not none {
+    return theirs.solution
+  }
+
+  if ours.solved_with(puzzle) is not none { ours.solution } else { theirs.solution }
+}
 
 spec fn is_solved(walls: Map<Text, SavedWall>, key: Text) -> Bool {
   WallId.parse(key) is some(id)
