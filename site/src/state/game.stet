@@ -1,35 +1,20 @@
-// The wall that's being played, and the player's progress on every wall.
+// The wall that's being played: its board, the moves on it, and Undo and Redo.
 import router
-import storage
 import extra/undo
-import ../rules/block { Block }
 import ../rules/board { Board, Destination }
 import ../rules/hint { Hint }
-import ../rules/museum { exhibits }
 import ../rules/pictures { Picture }
 import ../rules/wall_id { WallId }
-import ./progress { Progress }
-import ./saved { SavedWall, read_walls }
-import ./sound
-import ./unfinished { unfinished }
-
-const storage_key = "walls"
-
-// Once a save has failed, a slot stops reading the storage, and its `change` can fail for good. So
-// this one is only written to, with `set`, and `progress` takes in what other tabs have saved.
-live slot = storage.slot(storage_key, Map<Text, SavedWall>(), from_text: read_walls)
-live other_tabs = storage.watch(storage_key, on.outside_change: read_again())
-var progress = Progress(@slot.value)
-
-// A long save is slow to read, so it's only read when its text has changed.
-var stored_text = Storage.get(:local, storage_key)
+import ./saving
 
 live wanted = WallId.parse(router.query("wall") else "")
 
-pub var id = @wanted else first_unsolved() else WallId.numbered(1)
+pub var id = @wanted else saving.first_unsolved() else WallId.numbered(1)
 pub var wall = @id.wall()
-pub var board = saved_wall(@id).board(@wall.puzzle)
+pub var board = saving.board_of(@id, @wall.puzzle)
 var history = undo.History<Board>.new()
+
+live other_tabs = saving.watch(on.save: catch_up())
 
 pub live is_solved = @board.solves(@wall.puzzle)
 pub live is_untouched = not @board.is_begun()
@@ -49,81 +34,50 @@ task follow_address {
 fn open(chosen: WallId) {
   @id = chosen
   @wall = chosen.wall()
-  @board = saved_wall(chosen).board(@wall.puzzle)
+  @board = saving.board_of(chosen, @wall.puzzle)
   @history.clear()
 }
 
-// Catches up with other tabs. A tab can miss their saves, so this isn't only for when it hears one.
-pub fn read_again() {
-  text = Storage.get(:local, storage_key)
-  if text == @stored_text { return }
-  @stored_text = text
-  match text {
-    none => @progress.forget_saved()
-    some(json) => if read_walls(json) is some(found) { @progress.merge(found) }
+pub type CaughtUp = board_kept | board_replaced
+
+// Takes in other tabs' saves. A tab can miss one, so this isn't only for when it hears of it.
+pub fn catch_up() -> ignorable CaughtUp {
+  if not saving.read_again() or saving.board_of(@id, @wall.puzzle).looks_like(@board) {
+    return :board_kept
   }
 
-  // If one has moved this wall's pictures, Undo mustn't erase that.
-  if not saved_wall(@id).board(@wall.puzzle).looks_like(@board) { open(@id) }
+  // The wall is opened afresh, or Undo would erase the other tab's move.
+  open(@id)
+  :board_replaced
 }
 
-// Ask this before changing anything. It gives false if catching up has moved the pictures, since
-// the player chose their step by what they saw.
-pub fn was_up_to_date() -> Bool {
-  shown = @board
-  read_again()
-  @board == shown
+// Makes a move, an Undo or a Redo, where `step` gives whether there's anything to save. The player
+// chose it by what they saw, so it's dropped if another tab has moved the pictures.
+fn take_step(step: fn() -> Bool) {
+  if catch_up() == :board_replaced { return }
+  if step() { saving.keep(@id, @board, @wall.puzzle) }
 }
 
-fn saved_wall(wall_id: WallId) -> SavedWall { @progress.walls.get(wall_id.key()) else SavedWall {} }
-
-// How the player last solved a wall, if they have.
-pub fn solution(wall_id: WallId) -> Block? {
-  saved_wall(wall_id).solved_with(wall_id.wall().puzzle)
+// A move that changes nothing leaves nothing to undo, but it still saves what's waiting.
+fn make_move(change: fn(edit Board)) {
+  take_step(() => {
+    var changed = @board
+    change(edit changed)
+    if not changed.looks_like(@board) { @history.record(replace(edit @board, changed)) }
+    true
+  })
 }
-
-pub fn first_unsolved() -> WallId? {
-  for number in 1..=exhibits.size {
-    if solution(:numbered(number)) is none { return WallId.numbered(number) }
-  }
-
-  none
-}
-
-pub fn unfinished_walls(today: WallId) -> List<WallId> { unfinished(@progress.walls, today) }
 
 pub fn carry(group: [Picture], destination: Destination) {
-  change(it => it.carry(group, destination))
+  make_move(it => it.carry(group, destination))
 }
 
-pub fn separate(group: [Picture]) { change(it => it.separate(group)) }
+pub fn separate(group: [Picture]) { make_move(it => it.separate(group)) }
 
-pub fn follow(hint: Hint) { change(it => hint.follow(edit it)) }
+pub fn follow(hint: Hint) { make_move(it => hint.follow(edit it)) }
 
-pub fn start_over() { change(it => it = Board(it.pictures)) }
+pub fn start_over() { make_move(it => it = Board(it.pictures)) }
 
-fn change(make_change: fn(edit Board)) {
-  if not was_up_to_date() { return }
-  var changed = @board
-  make_change(edit changed)
-  if not changed.looks_like(@board) { @history.record(replace(edit @board, changed)) }
-  save()
-}
+pub fn undo_move() { take_step(() => @history.undo(edit @board)) }
 
-pub fn undo_move() {
-  if was_up_to_date() and @history.undo(edit @board) { save() }
-}
-
-pub fn redo_move() {
-  if was_up_to_date() and @history.redo(edit @board) { save() }
-}
-
-// This replaces all that's stored, so it has to follow `was_up_to_date`.
-fn save() {
-  @progress.keep(@id.key(), @board, @wall.puzzle)
-  @slot.set(@progress.walls)
-  sound.retry_saving()
-  if @slot.has_failed { return }
-  @progress.mark_saved()
-  @stored_text = Storage.get(:local, storage_key)
-}
+pub fn redo_move() { take_step(() => @history.redo(edit @board)) }

@@ -15,7 +15,7 @@ pub live destination = if @step is some(step) { destination_for(hand.held, step)
 
 // The first press gives the verdict, and the second adds the step.
 pub fn ask() {
-  if not game.was_up_to_date() { return }
+  if game.catch_up() == :board_replaced { return }
   if @given is none { @given = Hint.of(game.wall.puzzle, game.board) } else { @shows_step = true }
 }
 

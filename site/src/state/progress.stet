@@ -3,24 +3,43 @@
 import ../rules/board { Board }
 import ../rules/puzzle { Puzzle }
 import ../rules/wall_id { WallId }
-import ./saved { SavedWall }
+import ./saved { SavedWall, read_walls }
 
-pub type Progress {
-  pub readonly walls: Map<Text, SavedWall>,
-  // What the storage held when this tab last read or wrote it.
-  stored: Map<Text, SavedWall>,
+// What the storage held when this tab last read or wrote it. If that text couldn't be read, the
+// walls are the last that could.
+data Stored { text: Text?, walls: Map<Text, SavedWall> }
+
+pub type Progress { pub readonly walls: Map<Text, SavedWall>, stored: Stored }
+
+pub fn Progress.new(text: Text?, walls: Map<Text, SavedWall>) -> Progress {
+  Progress { walls, stored: Stored { text, walls } }
 }
-
-pub fn Progress.new(stored: Map<Text, SavedWall>) -> Progress { Progress { walls: stored, stored } }
 
 pub fn Progress.keep(edit self, key: Str, board: Board, puzzle: Puzzle) {
   @walls.get_or_insert(key, SavedWall {}).keep(board, puzzle)
 }
 
-pub fn Progress.mark_saved(edit self) { @stored = @walls }
+// All of the walls have been saved, as this text.
+pub fn Progress.mark_saved(edit self, text: Text?) { @stored = Stored { text, walls: @walls } }
 
-// Takes in what the storage now holds.
-pub fn Progress.merge(edit self, found: Map<Text, SavedWall>) {
+// Takes in the text that the storage now holds, and gives whether it's new. A long save is slow to
+// read, so it's only read then.
+pub fn Progress.take_in(edit self, text: Text?) -> Bool {
+  if text == @stored.text { return false }
+  if text is none {
+    @forget_saved()
+    @stored = Stored { text, walls: Map() }
+  } else if text is some(json) and read_walls(json) is some(found) {
+    @merge(found)
+    @stored = Stored { text, walls: found }
+  } else {
+    @stored.text = text
+  }
+
+  true
+}
+
+fn Progress.merge(edit self, found: Map<Text, SavedWall>) {
   // A wall that was solved in either tab stays solved.
   claim every key: Text {
     if is_solved(old @walls, key) or is_solved(found, key) { is_solved(@walls, key) }
@@ -28,29 +47,26 @@ pub fn Progress.merge(edit self, found: Map<Text, SavedWall>) {
 
   // Neither tab's board is wiped out on a wall that the other hasn't touched.
   claim every key, theirs in found {
-    if (old @walls).get(key) == (old @stored).get(key) { has_board(@walls, key, theirs) }
+    if (old @walls).get(key) == (old @stored.walls).get(key) { has_board(@walls, key, theirs) }
   }
 
   claim every key, ours in old @walls {
-    if WallId.parse(key) is not none and found.get(key) == (old @stored).get(key) {
+    if WallId.parse(key) is not none and found.get(key) == (old @stored.walls).get(key) {
       has_board(@walls, key, ours)
     }
   }
 
   var walls = found
   for key, ours in @walls {
-    walls[key] = merged(key, @stored.get(key) else SavedWall {}, ours, found.get(key) else ours)
+    before = @stored.walls.get(key) else SavedWall {}
+    walls[key] = merged(key, before, ours, found.get(key) else ours)
   }
 
   @walls = walls
-  @stored = found
 }
 
 // The save has been erased, which no tab does, so the player wants it gone.
-pub fn Progress.forget_saved(edit self) {
-  stored = replace(edit @stored, Map())
-  @walls.retain((key, wall) => stored.get(key) != wall)
-}
+fn Progress.forget_saved(edit self) { @walls.retain((key, wall) => @stored.walls.get(key) != wall) }
 
 // Joins what this tab has of a wall with what another has saved. Both began from `before`.
 fn merged(key: Str, before: SavedWall, ours: SavedWall, theirs: SavedWall) -> SavedWall {

@@ -5,6 +5,7 @@ import ../rules/museum { exhibits }
 import ../rules/surprise { Scale }
 import ../rules/wall_id { WallId }
 import ./game
+import ./saving
 
 const surprises = 100_000
 
@@ -13,7 +14,7 @@ pub live solved_count = count_solved()
 fn count_solved() -> Int {
   var count = 0
   for number in 1..=exhibits.size {
-    if game.solution(:numbered(number)) is not none { count += 1 }
+    if saving.solution(:numbered(number)) is not none { count += 1 }
   }
 
   count
@@ -35,7 +36,7 @@ pub fn to_next() {
   match game.id {
     :numbered(number) if number < exhibits.size => router.push(address(:numbered(number + 1)))
     :numbered(_) => {
-      if game.first_unsolved() is some(skipped) {
+      if saving.first_unsolved() is some(skipped) {
         router.push(address(skipped))
       } else {
         to_surprise(:large)

@@ -5,6 +5,7 @@ import ../rules/museum { Room, exhibits }
 import ../rules/surprise { Scale }
 import ../rules/wall_id { WallId }
 import ../state/game
+import ../state/saving
 import ../state/travel
 import ./dialog_header { DialogHeader }
 import ./miniature { Miniature }
@@ -12,7 +13,7 @@ import ./titles
 
 pub view Catalog(on.close) {
   var today = travel.today()
-  live unfinished = game.unfinished_walls(@today)
+  live unfinished = saving.unfinished_walls(@today)
 
   <dialog.Dialog class="catalog light" aria-label="All walls" on.close={on.close()}>
     <DialogHeader on.close={on.close()}>"All walls"</DialogHeader>
@@ -61,7 +62,7 @@ pub view Catalog(on.close) {
 }
 
 view Entry(id: WallId, name: Str, on.choose) {
-  live solution = game.solution(id)
+  live solution = saving.solution(id)
   live frame = id.wall().puzzle.frame
 
   <a

@@ -11,7 +11,7 @@ pub view TopBar() {
   var shows_help = false
 
   fn open_catalog() {
-    game.read_again()
+    game.catch_up()
     @shows_catalog = true
   }
 
