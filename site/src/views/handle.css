@@ -4,7 +4,7 @@
 
 .handle { cursor: grab; outline: none }
 .handle circle { fill: transparent }
-.clip rect { fill: #e5c271; stroke: #6b4815; filter: drop-shadow(0 1px 1.5px #0008) }
+.brass { fill: #e5c271; stroke: #6b4815; filter: drop-shadow(0 1px 1.5px #0008) }
 .clip path { stroke: #6b4815; stroke-width: 4; stroke-linecap: round }
 
 .cord { stroke: #6b4815; stroke-width: 1.2; pointer-events: none }

@@ -48,7 +48,7 @@ pub view HandleView(handle: Handle, hung: Placed) {
       <circle r={handle_reach}/>
       match handle.kind {
         :clip(axis) => <g class="clip" transform="rotate({if axis == :row { 0 } else { 90 }})">
-          <Box area={clip} rx={clip_thickness / 2.0} stroke-width={outline_width}/>
+          <Box class="brass" area={clip} rx={clip_thickness / 2.0} stroke-width={outline_width}/>
           <path d="M-7 0h.1M7 0h.1"/>
         </g>
         :tag(picture) => <PictureTag
